@@ -1,0 +1,116 @@
+// Reads the file of bookings, changes and cancellations, and gathers its rows into reservations.
+import csv
+import time { Date }
+import unicode
+import ./reservations { Reservation, Rooms, Stay, Version }
+import ./sheet { BadRow, Name }
+
+pub data Hotel { name: Text, reservations: List<Reservation> }
+
+// The hotels are in order of name. `last_day` is the date of the latest row.
+pub data Ledger { hotels: List<Hotel>, last_day: Date }
+
+data Entry {
+  hotel: Name,
+  reservation: Name,
+  event: Text,
+  date: Date,
+  arrival: Date?,
+  departure: Date?,
+  rooms: Int?,
+}
+
+Entry is csv.Csv
+
+type Action = booked(Stay) | changed(Stay) | canceled
+data Event { line: Int, date: Date, action: Action }
+
+// One hotel's events, by the id of their reservation.
+data HotelEvents { name: Text, by_id: Map<Text, List<Event>> = Map() }
+
+pub fn parse(text: Str) -> Ledger {
+  rows = sheet.rows<Entry>(text)
+  last_day = rows.map(row => row.record.date).max()
+    else fail BadRow { line: 1, message: "there are no reservations" }
+
+  var by_hotel = Map<Text, HotelEvents>()
+  for row in rows {
+    entry = row.record
+    event = Event { line: row.line, date: entry.date, action: entry.action(row.line) }
+    edit hotel = by_hotel.get_or_insert_by(unicode.name_key(entry.hotel), () => HotelEvents {
+      name: entry.hotel,
+    })
+
+    hotel.by_id.get_or_insert(entry.reservation, []).push(event)
+  }
+
+  var hotels = List<Hotel>()
+  for _, hotel in by_hotel {
+    hotels.push(Hotel {
+      name: hotel.name,
+      reservations: hotel.by_id.map((id, events) => replay(id, events)),
+    })
+  }
+
+  hotels.sort_by(hotel => unicode.name_key(hotel.name))
+  Ledger { hotels, last_day }
+}
+
+fn Entry.action(self, line: Int) -> Action {
+  match @event.lower_ascii() {
+    "booked" => :booked(@stay(line))
+    "changed" => :changed(@stay(line))
+    "canceled" | "cancelled" => :canceled
+    else => fail BadRow { line, message: "event: must be booked, changed or canceled" }
+  }
+}
+
+fn Entry.stay(self, line: Int) -> Stay {
+  (some(first), some(end), some(count)) = (@arrival, @departure, @rooms) else fail BadRow {
+    line,
+    message: "a booking or a change needs its arrival, departure and rooms",
+  }
+
+  rooms = Rooms.of(count) else fail BadRow { line, message: "rooms: must be from 1 to 1,000,000" }
+  arrival = first.day_number()
+  departure = end.day_number()
+  if departure <= arrival {
+    fail BadRow { line, message: "departure: must be after the arrival" }
+  }
+
+  Stay { arrival, departure, rooms }
+}
+
+// Dates have no time of day, so this orders one day's events. Its changes keep the file's order.
+table order_in_day(action: Action) -> Int {
+  :booked(_)  => 0
+  :changed(_) => 1
+  :canceled   => 2
+}
+
+// Fails unless the events make a booking, then any changes, and then at most one cancellation.
+fn replay(id: Str, events: [Event]) -> Reservation {
+  var versions = List<Version>(), canceled: Date? = none
+  for event in events.sorted_by(each => (each.date, order_in_day(each.action))) {
+    if conflict(event.action, not versions.is_empty(), canceled is not none) is some(reason) {
+      fail BadRow { line: event.line, message: "reservation {id} {reason}" }
+    }
+
+    match event.action {
+      :booked(stay) | :changed(stay) =>
+        versions.push(Version { since: event.date.day_number(), stay })
+      :canceled => canceled = event.date
+    }
+  }
+
+  Reservation { versions, canceled: canceled?.day_number() }
+}
+
+table conflict(action: Action, is_booked: Bool, is_canceled: Bool) -> Str? {
+  :booked(_)  | true  | _    => "is booked twice"
+  :changed(_) | false | _    => "is changed before it's booked"
+  :canceled   | false | _    => "is canceled before it's booked"
+  :changed(_) | _     | true => "is changed after it's canceled"
+  :canceled   | _     | true => "is canceled twice"
+  _           | _     | _    => none
+}

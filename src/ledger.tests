@@ -1,0 +1,120 @@
+import ./curves
+import ./fixtures { date, ledger_header }
+
+const booking = "Inn,1,booked,2026-03-05,2026-03-10,2026-03-11,2"
+
+fn ledger_of(lines: [Str]) -> Ledger { parse(ledger_header + lines.join("\n")) }
+
+fn mistake_in(lines: [Str]) -> Text {
+  _ = ledger_of(lines) catch e { return "{e.line}: {e.message}" }
+  "none"
+}
+
+fn march_10(hotel: Hotel) -> List<Int> {
+  curves.curve(hotel.reservations, date("2026-03-10").day_number(), 6)
+}
+
+test "rows may come in any order" {
+  ledger = ledger_of([
+    "Inn,1,cancelled,2026-03-09,2026-03-10,2026-03-11,0",
+    "Inn,1,changed,2026-03-07,2026-03-10,2026-03-11,3",
+    "Inn,1,changed,2026-03-05,2026-03-10,2026-03-11,1",
+    booking,
+  ])
+
+  expect march_10(ledger.hotels[0]) == [0, 0, 3, 3, 1, 1, 0]
+  expect ledger.last_day == date("2026-03-09")
+}
+
+test "each hotel has its own ids, however its name is capitalized" {
+  hotels = ledger_of([
+    booking,
+    "abbey,1,booked,2026-03-10,2026-03-10,2026-03-11,7",
+    "INN,2,booked,2026-03-10,2026-03-10,2026-03-11,1",
+  ]).hotels
+
+  expect hotels.map(hotel => "{hotel.name} {march_10(hotel)[0]}") == ["abbey 7", "Inn 3"]
+}
+
+test "a spreadsheet's export is read" {
+  text = "\u{feff}Rooms, Guest, Hotel, Reservation, Event, Date, Arrival, Departure\r\n"
+    + "2,\"Lee, Ann\", Inn , 1, Booked, 2026-03-05, 2026-03-10, 2026-03-11\r\n,,,,,,,\r\n"
+  expect parse(text) == ledger_of([booking])
+}
+
+test "a history that can't have happened is refused" {
+  canceled = "Inn,1,canceled,2026-03-06,,,"
+  changed = "Inn,1,changed,2026-03-07,2026-03-10,2026-03-11,1"
+  expect mistake_in([booking, booking]) == "3: reservation 1 is booked twice"
+  expect mistake_in([changed]) == "2: reservation 1 is changed before it's booked"
+  expect mistake_in([booking, "Inn,1,canceled,2026-03-04,,,"])
+    == "3: reservation 1 is canceled before it's booked"
+  expect mistake_in([booking, changed, canceled])
+    == "3: reservation 1 is changed after it's canceled"
+  expect mistake_in([booking, canceled, canceled]) == "4: reservation 1 is canceled twice"
+}
+
+test "a bad row is refused, with its line" {
+  expect mistake_in([]) == "1: there are no reservations"
+  expect parse("") fails BadRow { line: 1, message: "the header has no column called hotel" }
+  expect mistake_in(["Inn,1,held,2026-03-05,,,"]) == "2: event: must be booked, changed or canceled"
+  expect mistake_in(["Inn,1,booked,2026-03-05,2026-03-10,,1"])
+    == "2: a booking or a change needs its arrival, departure and rooms"
+  expect mistake_in(["Inn,1,booked,2026-03-05,2026-03-10,2026-03-10,1"])
+    == "2: departure: must be after the arrival"
+  expect mistake_in(["Inn,1,booked,2026-03-05,2026-03-10,2026-03-11,0"])
+    == "2: rooms: must be from 1 to 1,000,000"
+  expect mistake_in([booking, "Inn,1,canceled,2026-02-30,,,"])
+    == "3: date: must be a date, such as 2026-01-02"
+  expect mistake_in([" ,1,canceled,2026-03-05,,,"]) == "2: hotel: can't be blank"
+  expect mistake_in(["Inn,1"]) == "2: a row has a different number of cells than the header"
+}
+
+test "a damaged file is read or refused, and never panics" (position: u16, byte: u8) {
+  var bytes = concat([
+    ledger_header,
+    booking,
+    "\nInn,1,changed,2026-03-07,2026-03-10,2026-03-12,1",
+    "\nInn,1,canceled,2026-03-08,,,",
+  ])
+  bytes[Int(position) % bytes.size] = byte
+  _ = parse(bytes.utf8_lossy()) catch e { expect e.line >= 1 }
+}
+
+type Few = Int where 0 <= it <= 3
+data Step { wait: Few, arrival: Few, extra_nights: Few, extra_rooms: Few }
+data Story { booking: Step, changes: [Step?; 2], cancel_after: Few? }
+
+// The model is a clerk's book with a figure for each day of March, which each event writes over
+// from its day on.
+test "curves from a file agree with a book that's kept day by day" (stories: List<Story>) {
+  var lines: List<Text> = ["Inn,other,booked,2026-01-01,2026-01-01,2026-01-02,1"]
+  var totals = [0; 15]
+  for id, story in stories {
+    var book = [0; 15], day = 1
+    for at, step in [story.booking] + story.changes.filter_map(change => change) {
+      day += step.wait
+      arrival = 8 + step.arrival
+      last_night = arrival + step.extra_nights
+      rooms = 1 + step.extra_rooms
+      event = if at == 0 { "booked" } else { "changed" }
+      lines.push("Inn,{id},{event},{march(day)},{march(arrival)},{march(last_night + 1)},{rooms}")
+      for later in day..15 {
+        book[later] = if arrival <= 10 <= last_night { rooms } else { 0 }
+      }
+    }
+
+    if story.cancel_after is some(wait) {
+      lines.insert(0, "Inn,{id},canceled,{march(day + wait)},,,")
+      for later in day + wait..15 { book[later] = 0 }
+    }
+
+    for each_day in 1..15 { totals[each_day] += book[each_day] }
+  }
+
+  hotel = parse(ledger_header + lines.join("\n")).hotels[0]
+  expect curves.curve(hotel.reservations, date(march(10)).day_number(), 9)
+    == totals[1..=10].reversed()
+}
+
+fn march(day: Int) -> Text { "2026-03-{day.zero_pad(2)}" }
