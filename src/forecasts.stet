@@ -1,0 +1,57 @@
+// Forecasts a night from what it holds now, and from its matches' pickup: the rooms that they went
+// on to gain, less those that they lost, from the same number of days out.
+import ./curves { Curve }
+import ./spread { Spread }
+
+pub type MinMatches = Int where it >= 1
+pub type Percent = Int where 0 <= it <= 100
+
+// `margin` is how far from the usual final count a night may be before it's weak or strong.
+pub data Policy { min_matches: MinMatches, margin: Percent }
+
+pub type Outlook = weak | normal | strong
+
+// `low` and `high` follow from the worst and the best pickup, and `usual` is the matches' median
+// final count.
+pub data Forecast { likely: Int, low: Int, high: Int, usual: Int, outlook: Outlook }
+
+pub fn forecast(held: Int, days_left: Size, matches: [Curve], policy: Policy) -> Forecast? {
+  require every curve in matches { days_left < curve.size }
+  claim (result is none) == (matches.size < policy.min_matches)
+  claim if result is some(made) { 0 <= made.low <= made.likely <= made.high }
+
+  if matches.size < policy.min_matches { return none }
+
+  pickup = Spread.of(matches.map(curve => curve[0] - curve[days_left]))
+  usual = Spread.of(matches.map(curve => curve[0])).median
+  likely = after_pickup(held, pickup.median)
+  Forecast {
+    likely,
+    low: after_pickup(held, pickup.low),
+    high: after_pickup(held, pickup.high),
+    usual,
+    outlook: outlook(likely, usual, policy.margin),
+  }
+}
+
+// The matches may have lost more rooms than this night has to lose.
+fn after_pickup(held: Int, pickup: Int) -> Int { max(held + pickup, 0) }
+
+fn outlook(likely: Int, usual: Int, margin: Percent) -> Outlook {
+  if likely * 100 < usual * (100 - margin) { return :weak }
+  if likely * 100 > usual * (100 + margin) { :strong } else { :normal }
+}
+
+pub proof fn selling_less_never_looks_safer(
+  less: Int,
+  more: Int,
+  days_left: Size,
+  matches: [Curve],
+  policy: Policy,
+) {
+  require less <= more, every curve in matches { days_left < curve.size }
+  claim if forecast(less, days_left, matches, policy) is some(worse)
+      and forecast(more, days_left, matches, policy) is some(better) {
+    worse.likely <= better.likely and Int(worse.outlook) <= Int(better.outlook)
+  }
+}
