@@ -6,13 +6,13 @@ import ./reservations { Reservation, held }
 // count.
 pub type Curve = List<Int>
 
-pub fn curve(reservations: [Reservation], night: DayNumber, horizon: u16) -> Curve {
+pub fn curve(reservations: [Reservation], night: DayNumber, horizon: Size) -> Curve {
   claim result.size == horizon + 1
   claim every days_left in 0..result.size {
     result[days_left] == reservations.sum(each => held(each, night, night - days_left))
   }
 
-  var rooms = List.filled(Int(horizon) + 1, 0)
+  var rooms = List.filled(horizon + 1, 0)
   for reservation in reservations {
     if not reservation.ever_covers(night) { continue }
     for days_left in 0..rooms.size {

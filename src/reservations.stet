@@ -65,3 +65,11 @@ pub proof fn changing_leaves_the_past_alone(
   require change.since > day
   claim held(changed, night, day) == held(kept, night, day)
 }
+
+// The first night whose final count includes this reservation, if any does.
+pub fn Reservation.first_night(self) -> DayNumber? {
+  @versions
+    .map(version => max(version.since, version.stay.arrival))
+    .filter(night => @rooms_held(night, night) > 0)
+    .min()
+}

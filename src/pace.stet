@@ -1,0 +1,112 @@
+// Sets each of a hotel's coming nights beside the past nights that resemble it.
+import time { Date }
+import ./curves { Curve }
+import ./forecasts { Forecast, Policy }
+import ./holidays { Calendar, Night }
+import ./ledger { Hotel }
+import ./matching { SeasonDays, resembles }
+import ./reservations { held }
+
+// A number of days or nights, up to two years.
+pub type Days = Int where 1 <= it <= 731
+
+// Everything is seen from the end of the day `as_of`. The curves begin `horizon` days out.
+pub data Plan {
+  as_of: Date,
+  nights: Days,
+  horizon: Days,
+  history_from: Date?,
+  season_days: SeasonDays,
+  policy: Policy,
+} where nights <= horizon, as_of.plus_days(nights) is not none
+
+pub data PastNight { night: Night, curve: Curve }
+
+// `so_far` is the part of the curve that's known: item n is the rooms held n days ago.
+pub data ComingNight {
+  night: Night,
+  days_left: Days,
+  so_far: List<Int>,
+  matches: List<PastNight>,
+  forecast: Forecast?,
+}
+
+pub data HotelPace { name: Text, nights: List<ComingNight> }
+
+pub fn ComingNight.held_now(self) -> Int { @so_far[0] }
+
+spec fn hotel_held(hotel: Hotel, night: Night, day: Int) -> Int {
+  hotel.reservations.sum(each => held(each, night.date.day_number(), day))
+}
+
+pub fn of_hotel(hotel: Hotel, calendar: Calendar, plan: Plan) -> HotelPace {
+  claim result.nights.size == plan.nights
+  claim every at, coming in result.nights {
+    coming.days_left == at + 1
+      and coming.night.date.day_number() == plan.as_of.day_number() + at + 1
+  }
+
+  claim every coming in result.nights { is_counted_so_far(hotel, coming, plan) }
+  claim every coming in result.nights {
+    (coming.forecast is none) == (coming.matches.size < plan.policy.min_matches)
+  }
+
+  claim every coming in result.nights {
+    every past in coming.matches {
+      is_over_and_counted(hotel, past, plan)
+        and resembles(coming.night, past.night, plan.season_days)
+    }
+  }
+
+  nights = List.filled_by(plan.nights, at => {
+    calendar.night(plan.as_of.plus_days(at + 1) else panic("a Plan's nights are all dates"))
+  })
+
+  history = past_nights(hotel, calendar, nights, plan)
+  HotelPace { name: hotel.name, nights: nights.map(night => compare(hotel, night, history, plan)) }
+}
+
+spec fn is_counted_so_far(hotel: Hotel, coming: ComingNight, plan: Plan) -> Bool {
+  coming.days_left + coming.so_far.size == plan.horizon + 1 and every ago, rooms in coming.so_far {
+    rooms == hotel_held(hotel, coming.night, plan.as_of.day_number() - ago)
+  }
+}
+
+spec fn is_over_and_counted(hotel: Hotel, past: PastNight, plan: Plan) -> Bool {
+  past.night.date.day_number() <= plan.as_of.day_number()
+    and past.curve.size == plan.horizon + 1
+    and every days_left, rooms in past.curve {
+      rooms == hotel_held(hotel, past.night, past.night.date.day_number() - days_left)
+    }
+}
+
+// The nights on record that resemble any of `wanted`. Those before the hotel's first stay aren't
+// on record, since they would pass for nights that sold nothing.
+fn past_nights(hotel: Hotel, calendar: Calendar, wanted: [Night], plan: Plan) -> List<PastNight> {
+  claim every past in result { is_over_and_counted(hotel, past, plan) }
+
+  first_stay = hotel.reservations.filter_map(each => each.first_night()).min() else return []
+  first = max(first_stay, plan.history_from?.day_number() else first_stay)
+
+  var history = List<PastNight>()
+  for day in first..plan.as_of.day_number() + 1 {
+    night = calendar.night(Date.from_day_number(day))
+    if wanted.any(coming => resembles(coming, night, plan.season_days)) {
+      history.push(PastNight {
+        night,
+        curve: curves.curve(hotel.reservations, night.date.day_number(), plan.horizon),
+      })
+    }
+  }
+
+  history
+}
+
+fn compare(hotel: Hotel, night: Night, history: [PastNight], plan: Plan) -> ComingNight {
+  days_left: Days = time.days_between(plan.as_of, night.date)
+  curve = curves.curve(hotel.reservations, night.date.day_number(), plan.horizon)
+  matches = history.filter(past => resembles(night, past.night, plan.season_days))
+  forecast =
+    forecasts.forecast(curve[days_left], days_left, matches.map(past => past.curve), plan.policy)
+  ComingNight { night, days_left, so_far: curve[days_left..], matches, forecast }
+}
