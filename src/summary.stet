@@ -1,0 +1,47 @@
+// The table that the command prints, with a line for each coming night.
+import unicode { Align }
+import ./pace { ComingNight, HotelPace, Plan }
+import ./wording
+
+table Column | align: Align {
+  hotel      | :left
+  night      | :left
+  held       | :right
+  likely     | :right
+  range      | :right
+  usual      | :right
+  matches    | :right
+  outlook    | :left
+  holiday    | :left
+}
+
+pub fn text(hotels: [HotelPace], plan: Plan) -> Text {
+  var rows: List<List<Text>> = [Column.all.map(column => "{column.name}")]
+  for hotel in hotels {
+    for coming in hotel.nights {
+      rows.push(Column.all.map(column => cell(column, hotel.name, coming)))
+    }
+  }
+
+  "As of {wording.weekday(plan.as_of)} {plan.as_of}\n{unicode.format_table(rows, Column.all.map(column => column.align))}"
+}
+
+fn cell(column: Column, hotel: Str, coming: ComingNight) -> Text {
+  match (column, coming.forecast) {
+    (:hotel, _) => hotel
+    (:night, _) => "{wording.weekday(coming.night.date)} {coming.night.date}"
+    (:held, _) => "{coming.held_now()}"
+    (:likely, some(forecast)) => "{forecast.likely}"
+    (:range, some(forecast)) => "{forecast.low}-{forecast.high}"
+    (:usual, some(forecast)) => "{forecast.usual}"
+    (:likely | :range | :usual, none) => "-"
+    (:matches, _) => "{coming.matches.size}"
+    (:outlook, some(forecast)) => if forecast.outlook is :weak {
+      "WEAK"
+    } else {
+      forecast.outlook.name
+    }
+    (:outlook, none) => "no forecast"
+    (:holiday, _) => coming.night.holiday_label()
+  }
+}
