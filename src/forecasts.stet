@@ -22,7 +22,7 @@ pub fn forecast(held: Int, days_left: Size, matches: [Curve], policy: Policy) ->
 
   if matches.size < policy.min_matches { return none }
 
-  pickup = Spread.of(matches.map(curve => curve[0] - curve[days_left]))
+  pickup = pickups(matches, days_left, 0)
   usual = Spread.of(matches.map(curve => curve[0])).median
   likely = after_pickup(held, pickup.median)
   Forecast {
@@ -32,6 +32,20 @@ pub fn forecast(held: Int, days_left: Size, matches: [Curve], policy: Policy) ->
     usual,
     outlook: outlook(likely, usual, policy.margin),
   }
+}
+
+// The likely rest of the curve, from the final count back to the `held` of today.
+pub fn likely_path(held: Int, days_left: Size, matches: [Curve]) -> Curve {
+  require matches.size > 0, every curve in matches { days_left < curve.size }
+
+  List.filled_by(
+    days_left + 1,
+    until => after_pickup(held, pickups(matches, days_left, until).median),
+  )
+}
+
+fn pickups(matches: [Curve], from: Int, until: Int) -> Spread {
+  Spread.of(matches.map(curve => curve[until] - curve[from]))
 }
 
 // The matches may have lost more rooms than this night has to lose.

@@ -30,3 +30,7 @@ test "an empty night isn't weak if its matches were empty too" {
   closed: List<Curve> = [[0, 0], [0, 0], [0, 0]]
   expect forecast(0, 1, closed, standard)?.outlook == :normal
 }
+
+test "the likely path joins what's held to the likely count" {
+  expect likely_path(20, 2, three) == [60, 40, 20]
+}

@@ -1,0 +1,113 @@
+// Draws one coming night: its curve over its matches' band, and its forecast.
+import markup
+import unicode
+import ./forecasts { Forecast }
+import ./pace { ComingNight }
+import ./plot { Plot }
+import ./spread { Spread }
+import ./wording
+
+pub data Frame { x: Int, y: Int, width: Int, height: Int }
+
+// About how wide a letter of a caption is, in pixels.
+const letter_width = 7
+
+pub fn draw(coming: ComingNight, frame: Frame, horizon: Size, max_rooms: Int) -> Html {
+  plot = Plot {
+    left: 38,
+    right: frame.width - 42,
+    top: 56,
+    bottom: frame.height - 42,
+    horizon,
+    max_rooms,
+  }
+
+  outlook: Str = coming.forecast?.outlook.name else "unknown"
+  ahead: Html = if coming.forecast is some(made) { forecast_marks(coming, made, plot) } else { "" }
+  """
+    <g class="night {outlook}" transform="translate({frame.x} {frame.y})">
+    <title>{tooltip(coming)}</title>
+    <rect class="card" width="{frame.width}" height="{frame.height}" rx="6"/>
+    <text class="date" x="12" y="22">{wording.short_date(coming.night.date)}</text>
+    <text class="verdict end" x="{frame.width - 12}" y="22">{verdict(coming.forecast)}</text>
+    <text class="note" x="12" y="40">{figures(coming)}</text>
+    {plot.axes()}
+    {band(coming, plot)}
+    {ahead}
+    <polyline class="held" points="{plot.line(coming.so_far, from: coming.days_left)}"/>
+    <circle class="today" cx="{plot.x(coming.days_left)}" cy="{plot.y(coming.held_now())}" r="3"/>
+    {caption(coming, frame)}
+    </g>
+
+    """
+}
+
+// The largest count that `draw` plots for this night.
+pub fn peak(coming: ComingNight) -> Int {
+  var counts = coming.so_far + coming.matches.flat_map(past => past.curve)
+  if coming.forecast is some(forecast) { counts += likely_path(coming) + [forecast.high] }
+  counts.max() else panic("a curve has today's count")
+}
+
+fn likely_path(coming: ComingNight) -> List<Int> {
+  forecasts.likely_path(coming.held_now(), coming.days_left, coming.matches.map(past => past.curve))
+}
+
+fn band(coming: ComingNight, plot: Plot) -> Html {
+  if coming.matches.is_empty() { return "" }
+  days = List.filled_by(plot.horizon + 1, days_left => {
+    Spread.of(coming.matches.map(past => past.curve[days_left]))
+  })
+
+  whole = plot.area(days.map(day => day.low), days.map(day => day.high))
+  middle = plot.area(days.map(day => day.lower_quartile), days.map(day => day.upper_quartile))
+  """
+    <polygon class="band" points="{whole}"/>
+    <polygon class="core" points="{middle}"/>
+    <polyline class="median" points="{plot.line(days.map(day => day.median))}"/>
+    """
+}
+
+fn forecast_marks(coming: ComingNight, forecast: Forecast, plot: Plot) -> Html {
+  x = plot.right
+  y = plot.y(forecast.likely)
+  """
+    <line class="range" x1="{x}" x2="{x}" y1="{plot.y(forecast.low)}" y2="{plot.y(forecast.high)}"/>
+    <polyline class="ahead" points="{plot.line(likely_path(coming))}"/>
+    <circle class="final" cx="{x}" cy="{y}" r="3.5"/>
+    <text class="likely" x="{x + 7}" y="{y}" dy="4">{forecast.likely}</text>
+    """
+}
+
+fn verdict(forecast: Forecast?) -> Str {
+  made = forecast else return "no forecast"
+  match made.outlook {
+    :weak => "▼ WEAK"
+    :normal => ""
+    :strong => "▲ strong"
+  }
+}
+
+fn figures(coming: ComingNight) -> Text {
+  forecast = coming.forecast else return "{coming.held_now()} held · too few matches"
+  "{coming.held_now()} held · likely {forecast.likely} · usual {forecast.usual}"
+}
+
+fn caption(coming: ComingNight, frame: Frame) -> Html {
+  count = coming.matches.size.with_noun("match", "matches")
+  room = (frame.width - 24) / letter_width - count.size
+  y = frame.height - 10
+  """
+    <text class="holiday" x="12" y="{y}">{unicode.truncate(coming.night.holiday_label(), room)}</text>
+    <text class="tick end" x="{frame.width - 12}" y="{y}">{count}</text>
+    """
+}
+
+fn tooltip(coming: ComingNight) -> Text {
+  var text: Text = "{wording.full_date(coming.night.date)} {coming.night.holiday_label()}".trim()
+  for past in coming.matches {
+    text.add("\n{wording.full_date(past.night.date)} ended with {past.curve[0]}")
+  }
+
+  text
+}

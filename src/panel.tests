@@ -1,0 +1,54 @@
+import ./fixtures { date }
+import ./holidays { Night }
+import ./pace { PastNight }
+
+fn tuesday() -> ComingNight {
+  ComingNight {
+    night: Night { date: date("2026-03-24") },
+    days_left: 1,
+    so_far: [2, 1],
+    matches: [
+      PastNight { night: Night { date: date("2026-03-10") }, curve: [6, 4, 0] },
+      PastNight { night: Night { date: date("2026-03-17") }, curve: [10, 6, 2] },
+    ],
+    forecast: Forecast { likely: 5, low: 4, high: 6, usual: 8, outlook: :weak },
+  }
+}
+
+// A day is 100 pixels, leftward from x = 238, and a room is 10, upward from y = 156.
+fn drawn(coming: ComingNight) -> Text {
+  draw(coming, Frame { x: 0, y: 0, width: 280, height: 198 }, 2, 10).xml()
+}
+
+test "the curve stops today, and the forecast carries it on over the band" {
+  expect drawn(tuesday()).contains(
+    each(
+      `class="night weak"`,
+      `class="held" points="138,136 38,146"`,
+      `class="ahead" points="238,106 138,136"`,
+      `class="band" points="238,56 138,96 38,136 38,156 138,116 238,96"`,
+      `class="median" points="238,76 138,106 38,146"`,
+      `class="range" x1="238" x2="238" y1="116" y2="96"`,
+      "2 held · likely 5 · usual 8",
+      "Tue 10 Mar 2026 ended with 6",
+    )
+  )
+}
+
+test "a night with no forecast shows no trace of one" {
+  svg = drawn(ComingNight { ..tuesday(), forecast: none })
+  expect svg.contains("no forecast") and svg.contains(`class="band"`)
+  expect not svg.contains(each("likely", "ahead", "range", "final", "usual"))
+}
+
+test "a night with no matches still has its curve" {
+  svg = drawn(ComingNight { ..tuesday(), matches: [], forecast: none })
+  expect svg.contains(`class="held"`) and not svg.contains("band")
+}
+
+test "the peak may be the band's, the curve's or the forecast's" {
+  expect peak(tuesday()) == 10
+  expect peak(ComingNight { ..tuesday(), so_far: [2, 30] }) == 30
+  forecast = Forecast { likely: 12, low: 11, high: 13, usual: 8, outlook: :strong }
+  expect peak(ComingNight { ..tuesday(), so_far: [9, 1], forecast }) == 13
+}
