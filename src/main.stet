@@ -4,6 +4,7 @@ import io
 import system
 import time { Date }
 import unicode
+import ./chart
 import ./forecasts { MinMatches, Percent, Policy }
 import ./holidays
 import ./ledger { Ledger }
@@ -17,6 +18,7 @@ import ./summary
 data Options {
   reservations: cli.File,       // CSV of hotel, reservation, event, date, arrival, departure, rooms
   holidays: cli.File,           // CSV of date, holiday
+  out: cli.File?,               // save the chart here, as SVG
   hotel: Text?,                 // show only this hotel
   as_of: Date?,                 // look from the end of this day, and not the latest row's
   nights: Days = 28,            // how many coming nights to show
@@ -30,6 +32,7 @@ data Options {
 Options is cli.Cli {
   reservations as "RESERVATIONS",
   holidays as "HOLIDAYS",
+  out as "-o --out",
   hotel as "--hotel NAME",
   as_of as "--as-of DATE",
   history_from as "--history-from DATE",
@@ -74,7 +77,16 @@ fn keep_hotel(edit records: Ledger, name: Str) {
   if records.hotels.is_empty() { fail bad_argument("no hotel is called {name}") }
 }
 
+fn check_not_an_input(out: cli.File, options: Options) {
+  for input in [options.reservations, options.holidays] {
+    is_input = io.is_same_file(out.path(), input.path()) catch e { fail bad_argument("{e}") }
+    if is_input { fail bad_argument("--out is one of the inputs") }
+  }
+}
+
 fn run(options: Options) {
+  if options.out is some(out) { check_not_an_input(out, options) }
+
   var records = load(options.reservations, ledger.parse)
   calendar = load(options.holidays, holidays.parse)
   if options.hotel is some(name) { keep_hotel(edit records, name) }
@@ -87,6 +99,12 @@ fn run(options: Options) {
   }
 
   hotels = records.hotels.map(hotel => pace.of_hotel(hotel, calendar, plan))
+  if options.out is some(out) {
+    io.save(out.path(), chart.svg(hotels, plan)) catch e {
+      fail Failure { problem: :lost_output, message: "the chart wasn't saved: {e}" }
+    }
+  }
+
   io.with_stdout(add => add(summary.text(hotels, plan))) catch e {
     fail Failure { problem: :lost_output, message: "the table is incomplete: {e}" }
   }

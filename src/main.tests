@@ -85,3 +85,43 @@ test "a reader that goes away ends the tool with 141" with scenarios {
     expect process.wait_for_exit(1m) == 141
   })
 }
+
+fn chart_with(options: Str) -> Text {
+  expect run_command("rooms days -o chart.svg {options}").exit_code == 0
+  scenarios.read_file("chart.svg") else panic("the chart was saved")
+}
+
+test "the chart has a panel for each night, and agrees with the table" with scenarios {
+  with_tool(() => {
+    svg = chart_with("--nights 3")
+    expect svg.starts_with("<svg xmlns=") and svg.ends_with("</svg>\n")
+    expect svg.count(`class="night `) == 3 and svg.count(`class="likely"`) == 2
+    expect svg.contains("3 nights · 1 weak · 1 with no forecast")
+    expect svg.contains("3 held · likely 8 · usual 12")
+    expect svg.contains("<title>Wed 25 Mar 2026 Fair\nFri 6 Mar 2026 ended with 20</title>")
+  })
+}
+
+test "a chart with no rooms at all can be drawn" with scenarios {
+  with_tool(() => {
+    expect chart_with("--as-of 2020-01-01 --nights 1 --days 1").contains("0 held · too few matches")
+  })
+}
+
+test "a name can't break the chart" with scenarios {
+  with_tool(() => {
+    scenarios.write_file("rooms", inn_ledger.replace("Inn", "B&B <i>\u{1}"))
+    scenarios.write_file("days", inn_holidays.replace("Fair", "</title><i>"))
+    svg = chart_with("")
+    expect svg.contains("B&amp;B &lt;i&gt;\u{fffd}") and not svg.contains("<i>")
+  })
+}
+
+test "the chart never replaces an input" with scenarios {
+  with_tool(() => {
+    expect run_command("rooms days -o {each("./rooms", "days")}")
+      == refusal(2, "--out is one of the inputs")
+    expect scenarios.read_file("rooms") == inn_ledger
+      and scenarios.read_file("days") == inn_holidays
+  })
+}

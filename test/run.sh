@@ -20,9 +20,11 @@ awk 'BEGIN {
 }' > reservations.csv
 printf 'date,holiday\n2021-11-04,Diwali\n2022-10-24,Diwali\n2023-11-12,Diwali\n' > holidays.csv
 
-"$PROGRAM" reservations.csv holidays.csv --as-of 2023-11-01 > table
+"$PROGRAM" reservations.csv holidays.csv --as-of 2023-11-01 -o chart.svg > table
 
 # Ten days out, 90 rooms are held, 18 of which will be canceled. Every night ends with 80.
 grep -Eq '^H9 +Sat 2023-11-11 +90 +80 +80-80 +80 ' table
 test "$(grep -Ec ' 80 +80-80 +80 +[0-9]+ +normal' table)" = 270
 test "$(grep -Ec ' 2 +no forecast +Diwali' table)" = 10
+test "$(grep -c 'class="night ' chart.svg)" = 280
+test "$(grep -c 'class="likely"' chart.svg)" = 270

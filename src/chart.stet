@@ -1,0 +1,89 @@
+// Lays out the SVG: for each hotel, a calendar with a panel for each coming night.
+import markup
+import unicode
+import ./pace { HotelPace, Plan }
+import ./panel { Frame }
+import ./wording
+
+const style: Html = embed "chart_style.html"
+const legend: Html = embed "chart_legend.html"
+
+// These are in pixels.
+const page_width = 1738
+const margin = 24
+const gap = 10
+const header_height = 116
+const hotel_heading_height = 52
+
+// `skipped` is the number of empty places before the first night.
+data Grid { columns: Int, skipped: Int, row_height: Int }
+
+// More than a week is laid out as a calendar from Monday to Sunday. Fewer nights get larger panels.
+fn Grid.of(plan: Plan) -> Grid {
+  if plan.nights > 7 {
+    return Grid { columns: 7, skipped: plan.as_of.weekday() % 7, row_height: 230 }
+  }
+
+  Grid {
+    columns: min(plan.nights, 4),
+    skipped: 0,
+    row_height: if plan.nights > 2 { 360 } else { 560 },
+  }
+}
+
+fn Grid.frame(self, night_index: Int, top: Int) -> Frame {
+  place = @skipped + night_index
+  column_width = (page_width - 2 * margin + gap) / @columns
+  Frame {
+    x: margin + place % @columns * column_width,
+    y: top + place / @columns * @row_height,
+    width: column_width - gap,
+    height: @row_height - gap,
+  }
+}
+
+pub fn svg(hotels: [HotelPace], plan: Plan) -> Text {
+  grid = Grid.of(plan)
+  rows = (grid.skipped + plan.nights).ceil_div(grid.columns)
+  hotel_height = hotel_heading_height + rows * grid.row_height
+  height = header_height + hotels.size * hotel_height - gap + margin
+  sections = List.filled_by(hotels.size, at => {
+    section(hotels[at], grid, header_height + at * hotel_height, plan.horizon)
+  })
+
+  page: Html = """
+    <svg xmlns="http://www.w3.org/2000/svg" width="{page_width}" height="{height}" viewBox="0 0 {page_width} {height}">
+    {style}
+    <rect class="page" width="{page_width}" height="{height}"/>
+    <text class="title" x="{margin}" y="44">Booking pace as of {wording.full_date(plan.as_of)}</text>
+    <text class="lead" x="{margin}" y="70">Rooms held (up) against days left before the night (across)</text>
+    {legend}
+    {sections}
+    </svg>
+
+    """
+
+  page.xml()
+}
+
+// A hotel's panels share one scale, so that its nights can be compared by eye.
+fn section(hotel: HotelPace, grid: Grid, top: Int, horizon: Size) -> Html {
+  var max_rooms = 1
+  for coming in hotel.nights { max_rooms = max(max_rooms, panel.peak(coming)) }
+
+  panels = List.filled_by(hotel.nights.size, at => {
+    panel.draw(hotel.nights[at], grid.frame(at, top + hotel_heading_height), horizon, max_rooms)
+  })
+
+  """
+    <text class="hotel" x="{margin}" y="{top + 38}">{unicode.truncate(hotel.name, 100)}
+    <tspan class="lead" dx="10">{headline(hotel)}</tspan></text>
+    {panels}
+    """
+}
+
+fn headline(hotel: HotelPace) -> Text {
+  weak = hotel.nights.count(coming => coming.forecast?.outlook == :weak)
+  unknown = hotel.nights.count(coming => coming.forecast is none)
+  "{hotel.nights.size.with_noun("night", "nights")} · {weak} weak · {unknown} with no forecast"
+}
