@@ -23,11 +23,12 @@ pub data Plan {
 pub data PastNight { night: Night, curve: Curve }
 
 // `so_far` is the part of the curve that's known: item n is the rooms held n days ago.
+// A past night may match a hundred coming ones, so they share it.
 pub data ComingNight {
   night: Night,
   days_left: Days,
   so_far: List<Int>,
-  matches: List<PastNight>,
+  matches: List<Frozen<PastNight>>,
   forecast: Forecast?,
 }
 
@@ -82,27 +83,30 @@ spec fn is_over_and_counted(hotel: Hotel, past: PastNight, plan: Plan) -> Bool {
 
 // The nights on record that resemble any of `wanted`. Those before the hotel's first stay aren't
 // on record, since they would pass for nights that sold nothing.
-fn past_nights(hotel: Hotel, calendar: Calendar, wanted: [Night], plan: Plan) -> List<PastNight> {
+fn past_nights(
+  hotel: Hotel,
+  calendar: Calendar,
+  wanted: [Night],
+  plan: Plan,
+) -> List<Frozen<PastNight>> {
   claim every past in result { is_over_and_counted(hotel, past, plan) }
 
   first_stay = hotel.reservations.filter_map(each => each.first_night()).min() else return []
   first = max(first_stay, plan.history_from?.day_number() else first_stay)
 
-  var history = List<PastNight>()
+  var history = List<Frozen<PastNight>>()
   for day in first..plan.as_of.day_number() + 1 {
     night = calendar.night(Date.from_day_number(day))
     if wanted.any(coming => resembles(coming, night, plan.season_days)) {
-      history.push(PastNight {
-        night,
-        curve: curves.curve(hotel.reservations, night.date.day_number(), plan.horizon),
-      })
+      curve = curves.curve(hotel.reservations, night.date.day_number(), plan.horizon)
+      history.push(Frozen.of(PastNight { night, curve }))
     }
   }
 
   history
 }
 
-fn compare(hotel: Hotel, night: Night, history: [PastNight], plan: Plan) -> ComingNight {
+fn compare(hotel: Hotel, night: Night, history: [Frozen<PastNight>], plan: Plan) -> ComingNight {
   days_left: Days = time.days_between(plan.as_of, night.date)
   curve = curves.curve(hotel.reservations, night.date.day_number(), plan.horizon)
   matches = history.filter(past => resembles(night, past.night, plan.season_days))

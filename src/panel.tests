@@ -8,8 +8,8 @@ fn tuesday() -> ComingNight {
     days_left: 1,
     so_far: [2, 1],
     matches: [
-      PastNight { night: Night { date: date("2026-03-10") }, curve: [6, 4, 0] },
-      PastNight { night: Night { date: date("2026-03-17") }, curve: [10, 6, 2] },
+      Frozen.of(PastNight { night: Night { date: date("2026-03-10") }, curve: [6, 4, 0] }),
+      Frozen.of(PastNight { night: Night { date: date("2026-03-17") }, curve: [10, 6, 2] }),
     ],
     forecast: Forecast { likely: 5, low: 4, high: 6, usual: 8, outlook: :weak },
   }
