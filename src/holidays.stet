@@ -32,8 +32,14 @@ pub fn parse(text: Str) -> Calendar {
   Calendar { by_day }
 }
 
+// Whether `night` has exactly the holidays that are listed for its date.
+pub spec fn Calendar.lists(self, night: Night) -> Bool {
+  listed = @by_day.get(night.date.day_number()) else return night.holidays.size == 0
+  night.holidays == listed
+}
+
 pub fn Calendar.night(self, date: Date) -> Night {
-  claim result.date == date
+  claim result.date == date and @lists(result)
 
   holidays = @by_day.get(date.day_number()) else return Night { date }
   Night { date, holidays }

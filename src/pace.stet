@@ -59,6 +59,11 @@ pub fn of_hotel(hotel: Hotel, calendar: Calendar, plan: Plan) -> HotelPace {
     }
   }
 
+  // No night has its holidays dropped, which would make it pass for an ordinary one.
+  claim every coming in result.nights {
+    calendar.lists(coming.night) and every past in coming.matches { calendar.lists(past.night) }
+  }
+
   nights = List.filled_by(plan.nights, at => {
     calendar.night(plan.as_of.plus_days(at + 1) else panic("a Plan's nights are all dates"))
   })
@@ -89,7 +94,9 @@ fn past_nights(
   wanted: [Night],
   plan: Plan,
 ) -> List<Frozen<PastNight>> {
-  claim every past in result { is_over_and_counted(hotel, past, plan) }
+  claim every past in result {
+    is_over_and_counted(hotel, past, plan) and calendar.lists(past.night)
+  }
 
   first_stay = hotel.reservations.filter_map(each => each.first_night()).min() else return []
   first = max(first_stay, plan.history_from?.day_number() else first_stay)

@@ -65,3 +65,41 @@ test "nothing that happens after the day shows" {
 
   expect inn(standard(), later) == inn(standard())
 }
+
+type Offset = Int where 0 <= it <= 800
+type Soon = Int where 1 <= it <= 8
+
+fn after(start: Date, days: Int) -> Date { start.plus_days(days) else panic("it's near 2022") }
+
+// The model puts the night's month and day into the years around the other date. No date here is
+// near a leap day, which matching.tests covers.
+fn is_in_season(night: Date, other: Date) -> Bool {
+  [other.year - 1, other.year, other.year + 1].any(year => {
+    Date.of(year, night.month, night.day) is some(same)
+      and time.days_between(same, other).abs() <= 21
+  })
+}
+
+test "the matches are all the nights that a search by hand finds" (
+  opened: Offset,
+  today: Offset,
+  fair_in: Soon,
+) {
+  first = after(date("2021-01-01"), opened)
+  as_of = after(date("2021-09-01"), today)
+  fairs = [after(as_of, fair_in), after(as_of, fair_in - 361), after(as_of, fair_in - 709)]
+  calendar = holidays.parse("date,holiday\n" + fairs.map(fair => "{fair},Fair").join("\n"))
+  hotel = ledger.parse(
+    "{fixtures.ledger_header}Inn,1,booked,{first},{first},{after(first, 1)},1"
+  ).hotels[0]
+
+  for coming in of_hotel(hotel, calendar, Plan { ..standard(), as_of }).nights {
+    night = coming.night.date
+    expected = first.through(as_of).filter(past => {
+      if fairs.has(night) { return fairs.has(past) }
+      not fairs.has(past) and time.days_between(past, night) % 7 == 0 and is_in_season(night, past)
+    })
+
+    expect coming.matches.map(past => past.night.date) == expected
+  }
+}
