@@ -1,4 +1,7 @@
 date,holiday
+2022-04-15,Easter
+2022-04-16,Easter
+2022-04-17,Easter
 2023-04-07,Easter
 2023-04-08,Easter
 2023-04-09,Easter
@@ -11,8 +14,5 @@ date,holiday
 2026-04-03,Easter
 2026-04-04,Easter
 2026-04-05,Easter
-2027-03-26,Easter
-2027-03-27,Easter
-2027-03-28,Easter
-2026-03-18,Boat Show
-2027-04-07,Boat Show
+2025-03-26,Boat Show
+2026-04-15,Boat Show

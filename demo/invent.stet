@@ -16,12 +16,12 @@ data Row { day: DayNumber, text: Text }
 fn day_number(text: Str) -> DayNumber { Date.parse(text)?.day_number() else panic("it's a date") }
 fn date(day: DayNumber) -> Date { Date.from_day_number(day) }
 
-// The spring of 2027 has two slumps and a conference for the chart to find.
+// The spring of 2026 has two slumps and a conference for the chart to find.
 fn surprise(hotel: Hotel, night: Date) -> F64 {
   match (hotel, night.year, night.month, night.day) {
-    (:harbor, 2027, 4, 1..=4) => 0.4
-    (:central, 2027, 3, 22..=24) => 0.55
-    (:central, 2027, 3, 19..=20) => 1.5
+    (:harbor, 2026, 4, 9..=12) => 0.4
+    (:central, 2026, 3, 30..=31) => 0.55
+    (:central, 2026, 3, 27..=28) => 1.5
     else => 1.0
   }
 }
@@ -52,12 +52,12 @@ fn story(edit rng: Rng, prefix: Str, arrival: DayNumber) -> List<Row> {
 
 fn main() {
   calendar = holidays.parse(holiday_list)
-  today = day_number("2027-03-14")
+  today = day_number("2026-03-22")
   var rng = random.new(1), id = 0
 
   Console.print("hotel,reservation,event,date,arrival,departure,rooms")
   for hotel in Hotel.all {
-    for arrival in day_number("2023-01-01")..today + 120 {
+    for arrival in day_number("2022-01-01")..today + 120 {
       wanted = demand(hotel, calendar.night(date(arrival))) * (1.0 + 0.05 * rng.normal())
       for _ in 0..wanted.to_int_clamped(0, hotel.rooms * 9 / 10) {
         id += 1

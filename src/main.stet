@@ -72,6 +72,22 @@ fn Options.plan(self, last_day: Date) -> Plan {
   }
 }
 
+// Days past the real end of the records look as if nothing sold, which distorts every forecast.
+fn date_warning(as_of: Date?, last_day: Date, today_in_utc: Date) -> Text? {
+  latest = "the latest row is dated {last_day}"
+  if as_of is some(chosen) {
+    return if chosen > last_day {
+      "{latest}, so the days since count as having no bookings"
+    } else {
+      none
+    }
+  }
+
+  // A hotel's date may be a day ahead of UTC.
+  if time.days_between(today_in_utc, last_day) <= 1 { return none }
+  "{latest}, which is in the future; if that's a slip, mend it or give --as-of"
+}
+
 fn keep_hotel(edit records: Ledger, name: Str) {
   records.hotels.retain(hotel => unicode.name_key(hotel.name) == unicode.name_key(name))
   if records.hotels.is_empty() { fail bad_argument("no hotel is called {name}") }
@@ -92,10 +108,8 @@ fn run(options: Options) {
   if options.hotel is some(name) { keep_hotel(edit records, name) }
 
   plan = options.plan(records.last_day)
-  if plan.as_of > records.last_day {
-    io.print_error(
-      "pace: the latest row is dated {records.last_day}, so the days since count as having no bookings"
-    )
+  if date_warning(options.as_of, records.last_day, time.date(Clock.now())) is some(warning) {
+    io.print_error("pace: {warning}")
   }
 
   hotels = records.hotels.map(hotel => pace.of_hotel(hotel, calendar, plan))

@@ -125,3 +125,14 @@ test "the chart never replaces an input" with scenarios {
       and scenarios.read_file("days") == inn_holidays
   })
 }
+
+test "it says when a row's date is in the future" with scenarios {
+  with_tool(() => {
+    scenarios.write_file("rooms", "{inn_ledger}Inn,4,canceled,2062-03-23,,,")
+    expect run_command("rooms days").stderr.contains("dated 2062-03-23, which is in the future")
+    expect run_command("rooms days --nights 3 --as-of 2026-03-23")
+      == CommandResult { stdout: three_nights }
+  })
+}
+
+expect date_warning(none, fixtures.date("2026-03-24"), fixtures.date("2026-03-23")) is none
