@@ -21,7 +21,7 @@ data Grid { columns: Int, skipped: Int, row_height: Int }
 // More than a week is laid out as a calendar from Monday to Sunday. Fewer nights get larger panels.
 fn Grid.of(plan: Plan) -> Grid {
   if plan.nights > 7 {
-    return Grid { columns: 7, skipped: plan.as_of.weekday() % 7, row_height: 230 }
+    return Grid { columns: 7, skipped: plan.as_of.weekday() % 7, row_height: 270 }
   }
 
   Grid {

@@ -17,7 +17,7 @@ test "Mondays are in the first column" {
   expect grid_for("2026-03-22", 28).frame(0, 0).x == margin
   from_wednesday = grid_for("2026-03-24", 28)
   expect from_wednesday.frame(4, 0).y == 0
-  expect from_wednesday.frame(5, 0) is Frame { x: 24, y: 230, .. }
+  expect from_wednesday.frame(5, 0) is Frame { x: 24, y: 270, .. }
 }
 
 test "panels stay on the page, and clear of each other" (nights: pace.Days) {
