@@ -5,6 +5,10 @@
 - What is a season? The 21 days on either side of the night's date, in any year.
 - Does a no-show count? A night's final count is what was held at the end of its own day, so a
   reservation that is canceled the next morning still counts.
+- Is each night of a long holiday "the same holiday"? Dates in a row that share a name are matched
+  night by night, the second with earlier second nights. So list the same span in each year.
+- Should a forecast stop at the hotel's size? The spec supplies none, so it doesn't.
+- Can a canceled reservation be reinstated? Only under a new id.
 
 ## Rules that must always hold
 1. A curve counts exactly the rooms held on that day, including those changed or canceled later.
@@ -13,3 +17,23 @@
 4. A night is compared only with nights that are over, at the same hotel, and that the records cover.
 5. A night with too few matches gets no forecast, and every other night gets one.
 6. A night that has sold less never looks safer than it would have if it had sold more.
+
+## Other rules
+- Days left are counted to each night of a stay, and not to the stay's first night.
+- Rows may come in any order. Within a day, the booking comes first, then the changes in the file's
+  order, and then the cancellation. Only the state at the end of the day counts.
+- One bad row stops the run, and so does a history that can't have happened, such as a change before
+  its booking. That includes rows after `--as-of`, which otherwise change no count.
+- A hotel's records begin on the first night that ended with a room held, or at `--history-from` if
+  that's later. Use it if an export's first nights are incomplete. From then on, an empty night is a
+  real match with no rooms.
+- The night of the as-of day is over, and the coming nights begin on the next day.
+- It warns if `--as-of` is after the latest row, or if there's no `--as-of` and that row is more than
+  a day in the future.
+- A night with two holidays is matched with both.
+- February 29 has the season of the 28th.
+- The median of an even number of counts is the mean of the middle two, rounded down.
+- A night with no forecast still shows its curve and any matches.
+- Hotels, holidays, columns and events are named without regard to case, and "cancelled" is accepted.
+  Reservation ids are exact, and each hotel has its own. Other columns and empty rows are ignored.
+- A reservation has at most 1,000,000 rooms, and `--nights` and `--days` are at most 731.
