@@ -56,9 +56,9 @@ Proved, of the reservations and holidays once they have been read:
 - A holiday night's matches are all the same night of the same holiday. An ordinary night's are all
   ordinary nights on its weekday. Every match is a night that's over.
 - A night has no forecast exactly when too few matches were found.
-- A likely count is never negative or outside its range. With the same matches, holding fewer rooms
-  never gives a higher count or a better outlook.
+- The forecasting rule never gives a count that's negative or outside its range. Given the same
+  matches and fewer rooms held, it never gives a higher count or a better outlook.
 
 Only tested: reading the files and keeping hotels apart, measuring the season, where a hotel's records
-begin, that no match is missed, the forecast's exact figures, the table and the chart. Sums are checked
-for overflow at run time.
+begin, that no match is missed, the figures that go into a forecast and its exact answer, the table and
+the chart. Sums are checked for overflow at run time.
