@@ -68,6 +68,11 @@ pub proof fn changing_leaves_the_past_alone(
 
 // The first night whose final count includes this reservation, if any does.
 pub fn Reservation.first_night(self) -> DayNumber? {
+  claim if result is some(first) { held(self, first, first) > 0 }
+  claim every night: Int {
+    if held(self, night, night) > 0 { result is some(first) and first <= night }
+  }
+
   @versions
     .map(version => max(version.since, version.stay.arrival))
     .filter(night => @rooms_held(night, night) > 0)
