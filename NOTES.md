@@ -31,7 +31,7 @@
 - It warns if `--as-of` is after the latest row, or if there's no `--as-of` and that row is more than
   a day in the future.
 - A night with two holidays is matched with both.
-- February 29 has the season of the 28th.
+- February 29 has the season of the 28th, so it doesn't count as one of a season's days.
 - The median of an even number of counts is the mean of the middle two, rounded down.
 - A night with no forecast still shows its curve and any matches.
 - Hotels, holidays, columns and events are named without regard to case, and "cancelled" is accepted.

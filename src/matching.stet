@@ -7,6 +7,20 @@ pub type SeasonDays = Int where 0 <= it <= 182
 
 const days_before_month = [0, 31, 59, 90, 120, 151, 181, 212, 243, 273, 304, 334]
 
+// The day number that a date's month and day have in `year`, with February 29 as the 28th.
+spec fn moved_to(year: time.Year, date: Date) -> Int {
+  day = if date.month == 2 and date.day == 29 { 28 } else { date.day }
+  time.epoch_day(Date { year, month: date.month, day })
+}
+
+// Whether two dates can be put within `reach` days of each other by changing their years. The
+// years here are any three in a row with no leap day.
+pub spec fn share_a_season(a: Date, b: Date, reach: Int) -> Bool {
+  -reach <= moved_to(2001, b) - moved_to(2002, a) <= reach
+    or -reach <= moved_to(2002, b) - moved_to(2002, a) <= reach
+    or -reach <= moved_to(2003, b) - moved_to(2002, a) <= reach
+}
+
 // February 29 counts as the 28th, so that a date has the same place in every year.
 fn place_in_year(date: Date) -> Int {
   claim 1 <= result <= 365
@@ -18,6 +32,7 @@ fn place_in_year(date: Date) -> Int {
 fn season_gap(a: Date, b: Date) -> Int {
   claim 0 <= result <= 182
   claim if a.month == b.month and a.day == b.day { result == 0 }
+  claim every reach: Int { (result <= reach) == share_a_season(a, b, reach) }
 
   gap = (place_in_year(a) - place_in_year(b)).abs()
   min(gap, 365 - gap)
@@ -29,14 +44,14 @@ pub spec fn share_a_holiday(a: Night, b: Night) -> Bool {
   }
 }
 
+pub spec fn are_alike(night: Night, other: Night, season_days: Int) -> Bool {
+  if night.holidays.size > 0 or other.holidays.size > 0 { return share_a_holiday(night, other) }
+  days_apart = night.date.day_number() - other.date.day_number()
+  days_apart % 7 == 0 and share_a_season(night.date, other.date, season_days)
+}
+
 pub fn resembles(night: Night, other: Night, season_days: SeasonDays) -> Bool {
-  claim if night.holidays.size > 0 or other.holidays.size > 0 {
-    result == share_a_holiday(night, other)
-  } else {
-    result
-      == (night.date.weekday() == other.date.weekday()
-        and season_gap(night.date, other.date) <= season_days)
-  }
+  claim result == are_alike(night, other, season_days)
 
   // An ordinary night never looks weak because a holiday was busy, nor the other way around.
   claim if result { night.holidays.is_empty() == other.holidays.is_empty() }

@@ -29,6 +29,11 @@ test "a season runs across the new year and the leap day" {
   expect season_gap(date("2024-02-29"), date("2025-02-28")) == 0
 }
 
+test "the leap day doesn't count toward a season's reach" {
+  expect season_gap(date("2024-02-20"), date("2024-03-13")) == 21
+  expect season_gap(date("2024-02-29"), date("2024-03-01")) == 1
+}
+
 test "in common years, the gap between seasons is the days between the dates" {
   for first in date("2025-01-01").through(date("2025-12-31")) {
     for days in 0..=182 {
