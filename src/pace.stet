@@ -1,10 +1,10 @@
 // Sets each of a hotel's coming nights beside the past nights that resemble it.
-import time { Date }
+import time { Date, DayNumber }
 import ./curves { Curve }
 import ./forecasts { Forecast, Policy }
 import ./holidays { Calendar, Night }
 import ./ledger { Hotel }
-import ./matching { SeasonDays, resembles }
+import ./matching { SeasonDays, are_alike, resembles }
 import ./reservations { held }
 
 // A number of days or nights, up to two years.
@@ -55,8 +55,15 @@ pub fn of_hotel(hotel: Hotel, calendar: Calendar, plan: Plan) -> HotelPace {
   claim every coming in result.nights {
     every past in coming.matches {
       is_over_and_counted(hotel, past, plan)
-        and resembles(coming.night, past.night, plan.season_days)
+        and is_on_record(hotel, past.night.date.day_number(), plan)
+        and are_alike(coming.night, past.night, plan.season_days)
     }
+  }
+
+  // No match is missed, and none is counted twice.
+  claim every coming in result.nights {
+    has_every_match(coming.matches, coming.night, hotel, calendar, plan)
+      and is_in_date_order(coming.matches)
   }
 
   // No night has its holidays dropped, which would make it pass for an ordinary one.
@@ -86,6 +93,50 @@ spec fn is_over_and_counted(hotel: Hotel, past: PastNight, plan: Plan) -> Bool {
     }
 }
 
+// A hotel's records begin with the first night that ended with a room held.
+spec fn has_opened(hotel: Hotel, day: Int) -> Bool {
+  any reservation in hotel.reservations {
+    any night: Int { night <= day and held(reservation, night, night) > 0 }
+  }
+}
+
+spec fn is_on_record(hotel: Hotel, day: Int, plan: Plan) -> Bool {
+  if plan.history_from is some(first) and day < first.day_number() { return false }
+  has_opened(hotel, day) and day <= plan.as_of.day_number()
+}
+
+spec fn has_every_match(
+  found: [Frozen<PastNight>],
+  night: Night,
+  hotel: Hotel,
+  calendar: Calendar,
+  plan: Plan,
+) -> Bool {
+  every other: Night {
+    if calendar.lists(other)
+        and is_on_record(hotel, other.date.day_number(), plan)
+        and are_alike(night, other, plan.season_days) {
+      any past in found { past.night == other }
+    }
+  }
+}
+
+spec fn is_in_date_order(nights: [Frozen<PastNight>]) -> Bool {
+  every later in 0..nights.size {
+    every earlier in 0..later {
+      nights[earlier].night.date.day_number() < nights[later].night.date.day_number()
+    }
+  }
+}
+
+fn first_stay(hotel: Hotel) -> DayNumber? {
+  claim every day: Int {
+    has_opened(hotel, day) == (result is some(first) and first <= day)
+  }
+
+  hotel.reservations.filter_map(each => each.first_night()).min()
+}
+
 // The nights on record that resemble any of `wanted`. Those before the hotel's first stay aren't
 // on record, since they would pass for nights that sold nothing.
 fn past_nights(
@@ -95,14 +146,29 @@ fn past_nights(
   plan: Plan,
 ) -> List<Frozen<PastNight>> {
   claim every past in result {
-    is_over_and_counted(hotel, past, plan) and calendar.lists(past.night)
+    is_over_and_counted(hotel, past, plan)
+      and is_on_record(hotel, past.night.date.day_number(), plan)
+      and calendar.lists(past.night)
   }
 
-  first_stay = hotel.reservations.filter_map(each => each.first_night()).min() else return []
-  first = max(first_stay, plan.history_from?.day_number() else first_stay)
+  claim every night in wanted { has_every_match(result, night, hotel, calendar, plan) }
+  claim is_in_date_order(result)
+
+  opened = first_stay(hotel) else return []
+  first = max(opened, plan.history_from?.day_number() else opened)
 
   var history = List<Frozen<PastNight>>()
   for day in first..plan.as_of.day_number() + 1 {
+    invariant is_in_date_order(history)
+    invariant every past in history { past.night.date.day_number() < day }
+    invariant every other: Night {
+      if calendar.lists(other)
+          and first <= other.date.day_number() < day
+          and any coming in wanted { are_alike(coming, other, plan.season_days) } {
+        any past in history { past.night == other }
+      }
+    }
+
     night = calendar.night(Date.from_day_number(day))
     if wanted.any(coming => resembles(coming, night, plan.season_days)) {
       curve = curves.curve(hotel.reservations, night.date.day_number(), plan.horizon)
@@ -114,10 +180,22 @@ fn past_nights(
 }
 
 fn compare(hotel: Hotel, night: Night, history: [Frozen<PastNight>], plan: Plan) -> ComingNight {
+  claim if is_in_date_order(history) { is_in_date_order(result.matches) }
+
   days_left: Days = time.days_between(plan.as_of, night.date)
   curve = curves.curve(hotel.reservations, night.date.day_number(), plan.horizon)
   matches = history.filter(past => resembles(night, past.night, plan.season_days))
+  proof filtering_keeps_date_order(history, past => resembles(night, past.night, plan.season_days))
   forecast =
     forecasts.forecast(curve[days_left], days_left, matches.map(past => past.curve), plan.policy)
   ComingNight { night, days_left, so_far: curve[days_left..], matches, forecast }
+}
+
+proof fn filtering_keeps_date_order(
+  nights: [Frozen<PastNight>],
+  keep: fn(Frozen<PastNight>) -> Bool,
+) {
+  claim if is_in_date_order(nights) { is_in_date_order(nights.filter(keep)) }
+
+  if nights.size > 0 { filtering_keeps_date_order(nights[..nights.size - 1], keep) }
 }

@@ -41,6 +41,21 @@ test "a night that sold nothing is a match, but not one before the records begin
   expect nights[2].match_days() == [5, 12, 19]
 }
 
+test "a stay that's entered late doesn't stretch the records back to its arrival" {
+  nights = inn(standard(), "Inn,7,booked,2026-02-26,2025-02-26,2026-02-27,1")
+  expect nights[0].match_days() == [3, 10, 17]
+  expect nights[1].match_days() == [6]
+
+  // This one is in time, so the records reach back to last year's Fair.
+  expect inn(standard(), "Inn,7,booked,2025-02-26,2025-02-26,2026-02-27,1")[1].match_days()
+    == [11, 6]
+}
+
+test "a hotel where nobody has stayed has no matches" {
+  rows = "Abbey,1,booked,2026-01-01,2026-02-01,2026-02-02,1\nAbbey,1,canceled,2026-01-02,,,"
+  expect inn(standard(), rows).all(coming => coming.matches.is_empty() and coming.forecast is none)
+}
+
 test "history can be cut short, but not stretched" {
   expect inn(Plan { ..standard(), history_from: date("2026-03-10") })[0].match_days() == [10, 17]
   expect inn(Plan { ..standard(), history_from: date("2020-01-01") }) == inn(standard())
