@@ -1,6 +1,6 @@
 // Reads the list of holidays, which has a row for each night of each holiday in each year.
 import csv
-import time { Date }
+import time { Date, DayNumber }
 import unicode
 import ./sheet { Name }
 
@@ -17,25 +17,65 @@ data Entry { date: Date, holiday: Name }
 
 Entry is csv.Csv
 
+// One row of the list.
+data Listing { day: DayNumber, name: Text, key: Text }
+
 pub fn parse(text: Str) -> Calendar {
+  Calendar.of(sheet.rows<Entry>(text).map(row => Listing {
+    day: row.record.date.day_number(),
+    name: row.record.holiday,
+    key: unicode.name_key(row.record.holiday),
+  }))
+}
+
+spec fn is_listed(listings: [Listing], key: [u8], day: Int) -> Bool {
+  any listing in listings { listing.day == day and listing.key == key }
+}
+
+// Whether the holiday is listed for exactly `position` days in a row, up to and including `day`.
+spec fn is_numbered_right(listings: [Listing], holiday: HolidayNight, day: Int) -> Bool {
+  first = day - holiday.position + 1
+  first <= day
+    and not is_listed(listings, holiday.key, first - 1)
+    and every each in first..day + 1 { is_listed(listings, holiday.key, each) }
+}
+
+fn Calendar.of(listings: [Listing]) -> Calendar {
+  claim every listing in listings {
+    any holiday in result.on(listing.day) { holiday.key == listing.key }
+  }
+
+  claim every day: Int {
+    every holiday in result.on(day) { is_numbered_right(listings, holiday, day) }
+  }
+
   var by_day = Map<Int, List<HolidayNight>>()
-  for entry in sheet.rows<Entry>(text).map(row => row.record).sorted_by(each => each.date) {
-    day = entry.date.day_number()
-    key = unicode.name_key(entry.holiday)
+  sorted = listings.sorted_by(listing => listing.day)
+  for at, listing in sorted {
+    invariant every done in sorted[..at] {
+      by_day.get(done.day) is some(those) and any holiday in those { holiday.key == done.key }
+    }
+
+    invariant every day, those in by_day {
+      every holiday in those { is_numbered_right(listings, holiday, day) }
+    }
+
+    Listing { day, name, key } = listing
     nights_before = by_day.get(day - 1)?.first_where(each => each.key == key)?.position else 0
 
     edit listed = by_day.get_or_insert(day, [])
     if listed.any(each => each.key == key) { continue }
-    listed.push(HolidayNight { name: entry.holiday, key, position: nights_before + 1 })
+    listed.push(HolidayNight { name, key, position: nights_before + 1 })
   }
 
   Calendar { by_day }
 }
 
+spec fn Calendar.on(self, day: Int) -> [HolidayNight] { @by_day.get(day) else [] }
+
 // Whether `night` has exactly the holidays that are listed for its date.
 pub spec fn Calendar.lists(self, night: Night) -> Bool {
-  listed = @by_day.get(night.date.day_number()) else return night.holidays.size == 0
-  night.holidays == listed
+  night.holidays == @on(night.date.day_number())
 }
 
 pub fn Calendar.night(self, date: Date) -> Night {
