@@ -1,7 +1,7 @@
 // Forecasts a night from what it holds now, and from its matches' pickup: the rooms that they went
 // on to gain, less those that they lost, from the same number of days out.
 import ./curves { Curve }
-import ./spread { Spread }
+import ./spread { Spread, median_of, nth_smallest }
 
 pub type MinMatches = Int where it >= 1
 pub type Percent = Int where 0 <= it <= 100
@@ -15,10 +15,34 @@ pub type Outlook = weak | normal | strong
 // final count.
 pub data Forecast { likely: Int, low: Int, high: Int, usual: Int, outlook: Outlook }
 
+// Whether `made` has the figures that README.md describes.
+pub spec fn follows_from(
+  made: Forecast,
+  held: Int,
+  days_left: Int,
+  matches: [Curve],
+  margin: Int,
+) -> Bool {
+  gains = gains_between(matches, days_left, 0)
+  made.likely == max(held + median_of(gains), 0)
+    and made.low == max(held + nth_smallest(gains, 0), 0)
+    and made.high == max(held + nth_smallest(gains, gains.size - 1), 0)
+    and made.usual == median_of(matches.map(curve => on_day(curve, 0)))
+    and (made.outlook is :weak) == (100 * (made.usual - made.likely) > margin * made.usual)
+    and (made.outlook is :strong) == (100 * (made.likely - made.usual) > margin * made.usual)
+}
+
+spec fn gains_between(matches: [Curve], from: Int, until: Int) -> [Int] {
+  matches.map(curve => on_day(curve, until) - on_day(curve, from))
+}
+
+spec fn on_day(curve: [Int], days_left: Int) -> Int { curve.get(days_left) else 0 }
+
 pub fn forecast(held: Int, days_left: Size, matches: [Curve], policy: Policy) -> Forecast? {
   require every curve in matches { days_left < curve.size }
   claim (result is none) == (matches.size < policy.min_matches)
   claim if result is some(made) { 0 <= made.low <= made.likely <= made.high }
+  claim if result is some(made) { follows_from(made, held, days_left, matches, policy.margin) }
 
   if matches.size < policy.min_matches { return none }
 
@@ -37,6 +61,10 @@ pub fn forecast(held: Int, days_left: Size, matches: [Curve], policy: Policy) ->
 // The likely rest of the curve, from the final count back to the `held` of today.
 pub fn likely_path(held: Int, days_left: Size, matches: [Curve]) -> Curve {
   require matches.size > 0, every curve in matches { days_left < curve.size }
+  claim result.size == days_left + 1 and result[days_left] == max(held, 0)
+  claim every until, rooms in result {
+    rooms == max(held + median_of(gains_between(matches, days_left, until)), 0)
+  }
 
   List.filled_by(
     days_left + 1,

@@ -48,9 +48,7 @@ pub fn of_hotel(hotel: Hotel, calendar: Calendar, plan: Plan) -> HotelPace {
   }
 
   claim every coming in result.nights { is_counted_so_far(hotel, coming, plan) }
-  claim every coming in result.nights {
-    (coming.forecast is none) == (coming.matches.size < plan.policy.min_matches)
-  }
+  claim every coming in result.nights { has_its_own_forecast(coming, plan.policy) }
 
   claim every coming in result.nights {
     every past in coming.matches {
@@ -83,6 +81,14 @@ spec fn is_counted_so_far(hotel: Hotel, coming: ComingNight, plan: Plan) -> Bool
   coming.days_left + coming.so_far.size == plan.horizon + 1 and every ago, rooms in coming.so_far {
     rooms == hotel_held(hotel, coming.night, plan.as_of.day_number() - ago)
   }
+}
+
+spec fn has_its_own_forecast(coming: ComingNight, policy: Policy) -> Bool {
+  made = coming.forecast else return coming.matches.size < policy.min_matches
+  held_now = coming.so_far.first() else return false
+  match_curves = coming.matches.map(past => past.curve)
+  coming.matches.size >= policy.min_matches
+    and forecasts.follows_from(made, held_now, coming.days_left, match_curves, policy.margin)
 }
 
 spec fn is_over_and_counted(hotel: Hotel, past: PastNight, plan: Plan) -> Bool {

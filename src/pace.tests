@@ -28,6 +28,15 @@ test "a coming night has its curve, its matches and a forecast" {
   expect tuesday.forecast == Forecast { likely: 8, low: 7, high: 9, usual: 12, outlook: :weak }
 }
 
+test "a night's forecast uses its own rooms and its own days left" {
+  // Eight days out, only the 10th and the 17th had their first 7 and 8 rooms.
+  rows = "Inn,7,booked,2026-03-20,2026-03-31,2026-04-01,9"
+  next_tuesday = inn(Plan { ..standard(), season_days: 28 }, rows)[7]
+  expect next_tuesday.match_days() == [3, 10, 17]
+  expect next_tuesday.forecast
+    == Forecast { likely: 15, low: 14, high: 19, usual: 12, outlook: :strong }
+}
+
 test "a night that's still to come is no match" {
   next_tuesday = inn(standard())[7]
   expect next_tuesday.match_days() == [10, 17]
