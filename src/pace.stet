@@ -7,6 +7,8 @@ import ./ledger { Hotel }
 import ./matching { SeasonDays, are_alike, resembles }
 import ./reservations { held }
 
+part proofs/pace
+
 // A number of days or nights, up to two years.
 pub type Days = Int where 1 <= it <= 731
 
@@ -36,8 +38,8 @@ pub data HotelPace { name: Text, nights: List<ComingNight> }
 
 pub fn ComingNight.held_now(self) -> Int { @so_far[0] }
 
-spec fn hotel_held(hotel: Hotel, night: Night, day: Int) -> Int {
-  hotel.reservations.sum(each => held(each, night.date.day_number(), day))
+spec fn hotel_held(hotel: Hotel, night: Int, day: Int) -> Int {
+  hotel.reservations.sum(each => held(each, night, day))
 }
 
 pub fn of_hotel(hotel: Hotel, calendar: Calendar, plan: Plan) -> HotelPace {
@@ -79,7 +81,7 @@ pub fn of_hotel(hotel: Hotel, calendar: Calendar, plan: Plan) -> HotelPace {
 
 spec fn is_counted_so_far(hotel: Hotel, coming: ComingNight, plan: Plan) -> Bool {
   coming.days_left + coming.so_far.size == plan.horizon + 1 and every ago, rooms in coming.so_far {
-    rooms == hotel_held(hotel, coming.night, plan.as_of.day_number() - ago)
+    rooms == hotel_held(hotel, coming.night.date.day_number(), plan.as_of.day_number() - ago)
   }
 }
 
@@ -95,7 +97,8 @@ spec fn is_over_and_counted(hotel: Hotel, past: PastNight, plan: Plan) -> Bool {
   past.night.date.day_number() <= plan.as_of.day_number()
     and past.curve.size == plan.horizon + 1
     and every days_left, rooms in past.curve {
-      rooms == hotel_held(hotel, past.night, past.night.date.day_number() - days_left)
+      rooms
+        == hotel_held(hotel, past.night.date.day_number(), past.night.date.day_number() - days_left)
     }
 }
 
@@ -197,11 +200,44 @@ fn compare(hotel: Hotel, night: Night, history: [Frozen<PastNight>], plan: Plan)
   ComingNight { night, days_left, so_far: curve[days_left..], matches, forecast }
 }
 
-proof fn filtering_keeps_date_order(
-  nights: [Frozen<PastNight>],
-  keep: fn(Frozen<PastNight>) -> Bool,
-) {
-  claim if is_in_date_order(nights) { is_in_date_order(nights.filter(keep)) }
+// Whether two hotels held as many rooms as each other, on every day, for each night that's over.
+spec fn have_the_same_past(a: Hotel, b: Hotel, plan: Plan) -> Bool {
+  every night: Int {
+    every day: Int {
+      if night <= plan.as_of.day_number() { hotel_held(a, night, day) == hotel_held(b, night, day) }
+    }
+  }
+}
 
-  if nights.size > 0 { filtering_keeps_date_order(nights[..nights.size - 1], keep) }
+// `quiet` and `busy` may differ in any way for the other coming nights.
+pub proof fn selling_less_never_looks_safer(
+  quiet: Hotel,
+  busy: Hotel,
+  calendar: Calendar,
+  plan: Plan,
+  at: Size,
+) {
+  require have_the_same_past(quiet, busy, plan), at < plan.nights
+  claim if of_hotel(quiet, calendar, plan) returns worse
+      and of_hotel(busy, calendar, plan) returns better {
+    if worse.nights[at].so_far[0] <= better.nights[at].so_far[0] {
+      looks_no_safer(worse.nights[at].forecast, better.nights[at].forecast)
+    }
+  }
+
+  if of_hotel(quiet, calendar, plan) returns worse
+      and of_hotel(busy, calendar, plan) returns better {
+    same_past_gives_same_matches(quiet, busy, calendar, plan, worse.nights[at], better.nights[at])
+  }
+}
+
+spec fn looks_no_safer(worse: Forecast?, better: Forecast?) -> Bool {
+  match (worse, better) {
+    (some(a), some(b)) => a.likely <= b.likely
+      and a.low <= b.low
+      and a.high <= b.high
+      and Int(a.outlook) <= Int(b.outlook)
+    (none, none) => true
+    else => false
+  }
 }

@@ -37,6 +37,14 @@ test "a night's forecast uses its own rooms and its own days left" {
     == Forecast { likely: 15, low: 14, high: 19, usual: 12, outlook: :strong }
 }
 
+test "selling more lifts a night from weak to strong" {
+  outlooks = [1, 2, 3, 5, 6].map(rooms => {
+    inn(standard(), "Inn,7,booked,2026-03-23,2026-03-24,2026-03-25,{rooms}")[0].forecast?.outlook
+  })
+
+  expect outlooks.filter_map(outlook => outlook) == [:weak, :weak, :normal, :normal, :strong]
+}
+
 test "a night that's still to come is no match" {
   next_tuesday = inn(standard())[7]
   expect next_tuesday.match_days() == [10, 17]

@@ -1,0 +1,85 @@
+// The lemmas behind pace.stet's claims.
+part of pace
+
+proof fn filtering_keeps_date_order(
+  nights: [Frozen<PastNight>],
+  keep: fn(Frozen<PastNight>) -> Bool,
+) {
+  claim if is_in_date_order(nights) { is_in_date_order(nights.filter(keep)) }
+
+  if nights.size > 0 { filtering_keeps_date_order(nights[..nights.size - 1], keep) }
+}
+
+proof fn same_past_opens_together(a: Hotel, b: Hotel, plan: Plan, day: Int) {
+  require have_the_same_past(a, b, plan), day <= plan.as_of.day_number()
+  claim if has_opened(a, day) { has_opened(b, day) }
+
+  prove every reservation in a.reservations {
+    every night: Int {
+      if night <= day and held(reservation, night, night) > 0 { has_opened(b, day) }
+    }
+  } by {
+    prove hotel_held(a, night, night) > 0
+    prove hotel_held(b, night, night) > 0
+    prove any other in b.reservations { held(other, night, night) > 0 }
+  }
+}
+
+spec fn has_exactly_its_matches(
+  hotel: Hotel,
+  calendar: Calendar,
+  plan: Plan,
+  coming: ComingNight,
+) -> Bool {
+  has_every_match(coming.matches, coming.night, hotel, calendar, plan)
+    and is_in_date_order(coming.matches)
+    and every past in coming.matches {
+      is_over_and_counted(hotel, past, plan)
+        and is_on_record(hotel, past.night.date.day_number(), plan)
+        and are_alike(coming.night, past.night, plan.season_days)
+        and calendar.lists(past.night)
+    }
+}
+
+proof fn same_past_shares_matches(
+  a: Hotel,
+  b: Hotel,
+  calendar: Calendar,
+  plan: Plan,
+  ours: ComingNight,
+  theirs: ComingNight,
+) {
+  require have_the_same_past(a, b, plan), ours.night == theirs.night
+  require has_exactly_its_matches(a, calendar, plan, ours),
+    has_exactly_its_matches(b, calendar, plan, theirs)
+  claim every past in ours.matches { theirs.matches.has(past) } by {
+    same_past_opens_together(a, b, plan, past.night.date.day_number())
+    prove is_on_record(b, past.night.date.day_number(), plan)
+    prove any other in theirs.matches { other.night == past.night }
+    prove every other in theirs.matches {
+      if other.night == past.night { other.curve == past.curve }
+    }
+  }
+}
+
+proof fn same_past_gives_same_matches(
+  a: Hotel,
+  b: Hotel,
+  calendar: Calendar,
+  plan: Plan,
+  ours: ComingNight,
+  theirs: ComingNight,
+) {
+  require have_the_same_past(a, b, plan), ours.night == theirs.night
+  require has_exactly_its_matches(a, calendar, plan, ours),
+    has_exactly_its_matches(b, calendar, plan, theirs)
+  claim ours.matches == theirs.matches
+
+  same_past_shares_matches(a, b, calendar, plan, ours, theirs)
+  same_past_shares_matches(b, a, calendar, plan, theirs, ours)
+  same_members_sorted(
+    ours.matches,
+    theirs.matches,
+    (x, y) => x.night.date.day_number() < y.night.date.day_number(),
+  )
+}
