@@ -3,7 +3,7 @@ import csv
 import time { Date }
 import unicode
 import ./reservations { Reservation, Rooms, Stay, Version }
-import ./sheet { BadRow, Name }
+import ./sheet { BadRow, Name, Row }
 
 pub data Hotel { name: Text, reservations: List<Reservation> }
 
@@ -33,8 +33,71 @@ pub fn parse(text: Str) -> Ledger {
   last_day = rows.map(row => row.record.date).max()
     else fail BadRow { line: 1, message: "there are no reservations" }
 
+  var hotels = List<Hotel>()
+  for _, hotel in gather(rows) {
+    hotels.push(Hotel {
+      name: hotel.name,
+      reservations: hotel.by_id.map((id, events) => replay(id, events)),
+    })
+  }
+
+  hotels.sort_by(hotel => unicode.name_key(hotel.name))
+  Ledger { hotels, last_day }
+}
+
+// Whether `event` says what `row` does.
+spec fn tells(event: Event, row: Row<Entry>) -> Bool {
+  entry = row.record
+  word = entry.event.lower_ascii()
+  event.line == row.line and event.date == entry.date and match event.action {
+    :booked(stay) => word == "booked" and is_stay_of(stay, entry)
+    :changed(stay) => word == "changed" and is_stay_of(stay, entry)
+    :canceled => word == "canceled" or word == "cancelled"
+  }
+}
+
+spec fn is_stay_of(stay: Stay, entry: Entry) -> Bool {
+  entry.arrival is some(arrival)
+    and stay.arrival == arrival.day_number()
+    and entry.departure is some(departure)
+    and stay.departure == departure.day_number()
+    and entry.rooms == stay.rooms
+}
+
+spec fn rows_for(rows: [Row<Entry>], hotel_key: [u8], id: [u8]) -> [Row<Entry>] {
+  rows.filter(
+    row => unicode.name_key(row.record.hotel) == hotel_key and row.record.reservation == id
+  )
+}
+
+spec fn events_for(by_hotel: Map<Text, HotelEvents>, hotel_key: Text, id: Text) -> [Event] {
+  hotel = by_hotel.get(hotel_key) else return []
+  hotel.by_id.get(id) else []
+}
+
+spec fn tell(events: [Event], rows: [Row<Entry>]) -> Bool {
+  events.size == rows.size and every at, event in events { tells(event, rows[at]) }
+}
+
+// Sorts the rows by hotel, and then by reservation.
+fn gather(rows: [Row<Entry>]) -> Map<Text, HotelEvents> {
+  // Each reservation gets all of its own rows in the file's order, and none of another hotel's.
+  claim if succeeds {
+    every hotel_key: Text {
+      every id: Text {
+        tell(events_for(result, hotel_key, id), rows_for(rows, hotel_key, id))
+      }
+    }
+  }
+
   var by_hotel = Map<Text, HotelEvents>()
-  for row in rows {
+  for at, row in rows {
+    invariant every hotel_key: Text {
+      every id: Text {
+        tell(events_for(by_hotel, hotel_key, id), rows_for(rows[..at], hotel_key, id))
+      }
+    }
+
     entry = row.record
     event = Event { line: row.line, date: entry.date, action: entry.action(row.line) }
     edit hotel = by_hotel.get_or_insert_by(unicode.name_key(entry.hotel), () => HotelEvents {
@@ -44,16 +107,7 @@ pub fn parse(text: Str) -> Ledger {
     hotel.by_id.get_or_insert(entry.reservation, []).push(event)
   }
 
-  var hotels = List<Hotel>()
-  for _, hotel in by_hotel {
-    hotels.push(Hotel {
-      name: hotel.name,
-      reservations: hotel.by_id.map((id, events) => replay(id, events)),
-    })
-  }
-
-  hotels.sort_by(hotel => unicode.name_key(hotel.name))
-  Ledger { hotels, last_day }
+  by_hotel
 }
 
 fn Entry.action(self, line: Int) -> Action {
