@@ -2,8 +2,10 @@
 import csv
 import time { Date }
 import unicode
-import ./reservations { Reservation, Rooms, Stay, Version }
+import ./reservations { Reservation, Rooms, Stay, Version, held }
 import ./sheet { BadRow, Name, Row }
+
+part proofs/ledger
 
 pub data Hotel { name: Text, reservations: List<Reservation> }
 
@@ -142,10 +144,66 @@ table order_in_day(action: Action) -> Int {
   :canceled   => 2
 }
 
+spec fn Event.day(self) -> Int { @date.day_number() }
+
+// There's one booking, which nothing predates, and at most one cancellation, which nothing follows.
+spec fn is_possible(events: [Event]) -> Bool {
+  events.count(event => event.action is :booked(_)) == 1
+    and events.count(event => event.action is :canceled) <= 1
+    and every a in events {
+      every b in events {
+        if a.action is :booked(_) or b.action is :canceled { a.day() <= b.day() }
+      }
+    }
+}
+
+spec fn overrules(event: Event, other: Event) -> Bool {
+  if event.day() != other.day() { return event.day() > other.day() }
+  match (event.action, other.action) {
+    (:changed(_), :changed(_)) => event.line > other.line
+    (:changed(_), :booked(_)) | (:canceled, :booked(_) | :changed(_)) => true
+    else => false
+  }
+}
+
+spec fn is_last_word(event: Event, events: [Event], day: Int) -> Bool {
+  event.day() <= day and every other in events {
+    other.day() > day or other == event or overrules(event, other)
+  }
+}
+
+spec fn Event.rooms_for(self, night: Int) -> Int {
+  match @action {
+    :booked(stay) | :changed(stay) if stay.arrival <= night < stay.departure => stay.rooms
+    else => 0
+  }
+}
+
+// Whether the reservation holds what the last of its events by `day` says, or nothing before them.
+spec fn follows(reservation: Reservation, events: [Event], night: Int, day: Int) -> Bool {
+  rooms = held(reservation, night, day)
+  if events.all(event => event.day() > day) { return rooms == 0 }
+  every event in events {
+    if is_last_word(event, events, day) { rooms == event.rooms_for(night) }
+  }
+}
+
 // Fails unless the events make a booking, then any changes, and then at most one cancellation.
 fn replay(id: Str, events: [Event]) -> Reservation {
+  claim succeeds == (events.size == 0 or is_possible(events))
+  claim if succeeds {
+    every night: Int {
+      every day: Int { follows(result, events, night, day) }
+    }
+  }
+
   var versions = List<Version>(), canceled: Date? = none
-  for event in events.sorted_by(each => (each.date, order_in_day(each.action))) {
+  sorted = events.sorted_by(each => (each.date, order_in_day(each.action), each.line))
+  prove is_in_order(sorted)
+  proof possible_in_order(events, sorted)
+  for at, event in sorted {
+    invariant is_replayed(sorted[..at], versions, canceled)
+
     if conflict(event.action, not versions.is_empty(), canceled is not none) is some(reason) {
       fail BadRow { line: event.line, message: "reservation {id} {reason}" }
     }
@@ -157,7 +215,14 @@ fn replay(id: Str, events: [Event]) -> Reservation {
     }
   }
 
-  Reservation { versions, canceled: canceled?.day_number() }
+  reservation = Reservation { versions, canceled: canceled?.day_number() }
+  prove every night: Int {
+    every day: Int { follows(reservation, events, night, day) }
+  } by {
+    replayed_follows(events, sorted, reservation, canceled, night, day)
+  }
+
+  reservation
 }
 
 table conflict(action: Action, is_booked: Bool, is_canceled: Bool) -> Str? {

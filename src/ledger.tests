@@ -26,6 +26,20 @@ test "rows may come in any order" {
   expect ledger.last_day == date("2026-03-09")
 }
 
+test "a day's changes follow its booking in the file's order, and its cancellation comes last" {
+  five = "Inn,1,changed,2026-03-05,2026-03-10,2026-03-11,5"
+  three = "Inn,1,changed,2026-03-05,2026-03-10,2026-03-11,3"
+  canceled = "Inn,1,canceled,2026-03-05,,,"
+  expect march_10(ledger_of([five, three, booking]).hotels[0])[0] == 3
+  expect march_10(ledger_of([three, booking, five]).hotels[0])[0] == 5
+  expect march_10(ledger_of([canceled, five, booking]).hotels[0])[0] == 0
+}
+
+test "ids that differ in case are different reservations" {
+  lines = ["a", "A"].map(id => "Inn,{id},booked,2026-03-05,2026-03-10,2026-03-11,2")
+  expect march_10(ledger_of([lines[0], lines[1]]).hotels[0])[0] == 4
+}
+
 test "each hotel has its own ids, however its name is capitalized" {
   hotels = ledger_of([
     booking,
@@ -51,6 +65,8 @@ test "a history that can't have happened is refused" {
     == "3: reservation 1 is canceled before it's booked"
   expect mistake_in([booking, changed, canceled])
     == "3: reservation 1 is changed after it's canceled"
+  expect mistake_in([booking, canceled, booking.replace("03-05", "03-08")])
+    == "4: reservation 1 is booked twice"
   expect mistake_in([booking, canceled, canceled]) == "4: reservation 1 is canceled twice"
 }
 
@@ -63,6 +79,9 @@ test "a bad row is refused, with its line" {
   expect mistake_in(["Inn,1,booked,2026-03-05,2026-03-10,2026-03-10,1"])
     == "2: departure: must be after the arrival"
   expect mistake_in(["Inn,1,booked,2026-03-05,2026-03-10,2026-03-11,0"])
+    == "2: rooms: must be from 1 to 1,000,000"
+  expect mistake_in(["Inn,1,booked,2026-03-05,2026-03-10,2026-03-11,1000000"]) == "none"
+  expect mistake_in(["Inn,1,booked,2026-03-05,2026-03-10,2026-03-11,1000001"])
     == "2: rooms: must be from 1 to 1,000,000"
   expect mistake_in([booking, "Inn,1,canceled,2026-02-30,,,"])
     == "3: date: must be a date, such as 2026-01-02"
