@@ -24,12 +24,17 @@ pub spec fn follows_from(
   margin: Int,
 ) -> Bool {
   gains = gains_between(matches, days_left, 0)
-  made.likely == max(held + median_of(gains), 0)
+  made.likely == likely_on(held, days_left, matches, 0)
     and made.low == max(held + nth_smallest(gains, 0), 0)
     and made.high == max(held + nth_smallest(gains, gains.size - 1), 0)
     and made.usual == median_of(matches.map(curve => on_day(curve, 0)))
     and (made.outlook is :weak) == (100 * (made.usual - made.likely) > margin * made.usual)
     and (made.outlook is :strong) == (100 * (made.likely - made.usual) > margin * made.usual)
+}
+
+// The likely count at `until` days out.
+pub spec fn likely_on(held: Int, days_left: Int, matches: [Curve], until: Int) -> Int {
+  max(held + median_of(gains_between(matches, days_left, until)), 0)
 }
 
 spec fn gains_between(matches: [Curve], from: Int, until: Int) -> [Int] {
@@ -62,9 +67,7 @@ pub fn forecast(held: Int, days_left: Size, matches: [Curve], policy: Policy) ->
 pub fn likely_path(held: Int, days_left: Size, matches: [Curve]) -> Curve {
   require matches.size > 0, every curve in matches { days_left < curve.size }
   claim result.size == days_left + 1 and result[days_left] == max(held, 0)
-  claim every until, rooms in result {
-    rooms == max(held + median_of(gains_between(matches, days_left, until)), 0)
-  }
+  claim every until, rooms in result { rooms == likely_on(held, days_left, matches, until) }
 
   List.filled_by(
     days_left + 1,

@@ -13,6 +13,8 @@ pub data Frame { x: Int, y: Int, width: Int, height: Int }
 const letter_width = 7
 
 pub fn draw(coming: ComingNight, frame: Frame, horizon: Size, max_rooms: Int) -> Html {
+  proved require fits(coming, max_rooms)
+
   plot = Plot {
     left: 38,
     right: frame.width - 42,
@@ -42,10 +44,33 @@ pub fn draw(coming: ComingNight, frame: Frame, horizon: Size, max_rooms: Int) ->
     """
 }
 
+// Whether all that `draw` plots for this night fits on a scale that ends at `max_rooms`.
+pub spec fn fits(coming: ComingNight, max_rooms: Int) -> Bool {
+  match_curves = coming.matches.map(past => past.curve)
+  if any rooms in coming.so_far { rooms > max_rooms } { return false }
+  if any curve in match_curves {
+    any rooms in curve { rooms > max_rooms }
+  } {
+    return false
+  }
+
+  forecast = coming.forecast else return true
+  if [forecast.low, forecast.likely, forecast.high].any(rooms => rooms > max_rooms) { return false }
+  held = coming.so_far.first() else 0
+  every until in 0..coming.days_left + 1 {
+    forecasts.likely_on(held, coming.days_left, match_curves, until) <= max_rooms
+  }
+}
+
 // The largest count that `draw` plots for this night.
 pub fn peak(coming: ComingNight) -> Int {
+  claim fits(coming, result)
+
   var counts = coming.so_far + coming.matches.flat_map(past => past.curve)
-  if coming.forecast is some(forecast) { counts += likely_path(coming) + [forecast.high] }
+  if coming.forecast is some(forecast) {
+    counts += likely_path(coming) + [forecast.low, forecast.likely, forecast.high]
+  }
+
   counts.max() else panic("a curve has today's count")
 }
 
@@ -54,6 +79,8 @@ fn likely_path(coming: ComingNight) -> List<Int> {
 }
 
 fn band(coming: ComingNight, plot: Plot) -> Html {
+  proved require fits(coming, plot.max_rooms)
+
   if coming.matches.is_empty() { return "" }
   days = List.filled_by(plot.horizon + 1, days_left => {
     Spread.of(coming.matches.map(past => past.curve[days_left]))
@@ -69,6 +96,8 @@ fn band(coming: ComingNight, plot: Plot) -> Html {
 }
 
 fn forecast_marks(coming: ComingNight, forecast: Forecast, plot: Plot) -> Html {
+  proved require coming.forecast == forecast, fits(coming, plot.max_rooms)
+
   x = plot.right
   y = plot.y(forecast.likely)
   """

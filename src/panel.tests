@@ -35,6 +35,26 @@ test "the curve stops today, and the forecast carries it on over the band" {
   )
 }
 
+test "the middle half leaves out the lowest and the highest quarter" {
+  curves: List<List<Int>> = [[10, 6, 3], [1, 1, 0], [7, 4, 2], [5, 2, 1]]
+  matches = curves.map(curve => Frozen.of(PastNight { night: tuesday().night, curve }))
+  expect drawn(ComingNight { ..tuesday(), matches }).contains(
+    each(
+      `class="band" points="238,56 138,96 38,126 38,156 138,146 238,146"`,
+      `class="core" points="238,86 138,116 38,136 38,146 138,136 238,106"`,
+      `class="median" points="238,96 138,126 38,146"`,
+    )
+  )
+}
+
+test "the likely path can rise above the band and the range" {
+  // Its matches gained 5 rooms, and then lost them.
+  matches =
+    tuesday().matches.map(past => Frozen.of(PastNight { night: past.night, curve: [0, 5, 0] }))
+  forecast = Forecast { likely: 4, low: 4, high: 4, usual: 0, outlook: :strong }
+  expect peak(ComingNight { ..tuesday(), days_left: 2, so_far: [4], matches, forecast }) == 9
+}
+
 test "a night with no forecast shows no trace of one" {
   svg = drawn(ComingNight { ..tuesday(), forecast: none })
   expect svg.contains("no forecast") and svg.contains(`class="band"`)

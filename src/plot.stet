@@ -10,6 +10,9 @@ pub fn Plot.x(self, days_left: Int) -> F64 {
 }
 
 pub fn Plot.y(self, rooms: Int) -> F64 {
+  // A larger count would be drawn above the plot, and perhaps over another night's.
+  proved require rooms <= @max_rooms
+
   to_tenths(F64(@bottom) - F64(@bottom - @top) * F64(rooms) / F64(@max_rooms))
 }
 
@@ -17,14 +20,22 @@ pub fn Plot.y(self, rooms: Int) -> F64 {
 fn to_tenths(pixels: F64) -> F64 { (pixels * 10.0).round() / 10.0 }
 
 // The points of a line whose first count is `from` days out, and whose others go back a day each.
-pub fn Plot.line(self, counts: [Int], from: Int = 0) -> Text { @points(counts, from).join(" ") }
+pub fn Plot.line(self, counts: [Int], from: Int = 0) -> Text {
+  proved require every rooms in counts { rooms <= @max_rooms }
+
+  @points(counts, from).join(" ")
+}
 
 // The corners of the area between two curves.
 pub fn Plot.area(self, lower: [Int], upper: [Int]) -> Text {
+  proved require every rooms in lower + upper { rooms <= @max_rooms }
+
   (@points(upper, 0) + @points(lower, 0).reversed()).join(" ")
 }
 
 fn Plot.points(self, counts: [Int], from: Int) -> List<Text> {
+  proved require every rooms in counts { rooms <= @max_rooms }
+
   List.filled_by(counts.size, at => "{@x(from + at)},{@y(counts[at])}")
 }
 
@@ -48,6 +59,9 @@ pub fn Plot.axes(self) -> Html {
 
 // At most six round numbers, from 0 up to `limit`.
 fn ticks(limit: Int) -> List<Int> {
+  require limit > 0
+  claim every tick in result { 0 <= tick <= limit }
+
   var scale = 1
   loop {
     for step in [scale, 2 * scale, 5 * scale] {
