@@ -1,0 +1,84 @@
+// Reads a saved chart back the way that a person would, by its headings and its axes.
+
+// A panel's place on the page, and its source.
+pub data Panel { x: Int, y: Int, width: Int, height: Int, source: Text }
+
+// `y` is the baseline of the hotel's heading.
+pub data Section { name: Text, headline: Text, y: Int, panels: List<Panel> }
+
+pub data Page { width: Int, height: Int, sections: List<Section> }
+
+pub data Point { x: F64, y: F64 }
+
+fn after(text: Str, start: Str) -> Text {
+  (_, some(rest)) = text.cut_text(start) else panic("the chart has no {start}")
+  rest
+}
+
+fn between(text: Str, start: Str, end: Str) -> Text { after(text, start).cut_text(end).0 }
+fn attribute(tag: Str, name: Str) -> Text { between(tag, " {name}=\"", "\"") }
+fn whole(text: Str) -> Int { text.to_int() else panic("{text} isn't a whole number") }
+fn number(text: Str) -> F64 { text.to_float() else panic("{text} isn't a number") }
+
+// What follows each `start`, up to the next one.
+fn pieces(text: Str, start: Str) -> List<Text> {
+  var found = List<Text>()
+  for piece in text.split_text(start) { found.push(piece) }
+  found[1..]
+}
+
+pub fn page(svg: Str) -> Page {
+  Page {
+    width: whole(attribute(svg, "width")),
+    height: whole(attribute(svg, "height")),
+    sections: pieces(svg, `<text class="hotel"`).map(source => Section {
+      name: between(source, ">", "\n"),
+      headline: between(after(source, "<tspan"), ">", "<"),
+      y: whole(attribute(source, "y")),
+      panels: pieces(source, `<g class="night `).map(each => panel(each)),
+    }),
+  }
+}
+
+fn panel(source: Str) -> Panel {
+  place = between(source, "translate(", ")").words().map(word => whole(word))
+  card = after(source, `class="card"`)
+  Panel {
+    x: place[0],
+    y: place[1],
+    width: whole(attribute(card, "width")),
+    height: whole(attribute(card, "height")),
+    source,
+  }
+}
+
+pub fn Panel.outlook(self) -> Text { @source.cut('"').0 }
+pub fn Panel.tooltip(self) -> Text { between(@source, "<title>", "</title>") }
+pub fn Panel.has(self, class: Str) -> Bool { @source.contains("class=\"{class}\"") }
+fn Panel.element(self, class: Str) -> Text { after(@source, "class=\"{class}\"") }
+pub fn Panel.text(self, class: Str) -> Text { between(@element(class), ">", "<") }
+
+// The points of a line, an area or a dot, in pixels from the panel's corner.
+pub fn Panel.points(self, class: Str) -> List<Point> {
+  tag = @element(class).cut('>').0
+  if tag.contains(" cx=") { return [point_at(tag, "cx", "cy")] }
+  if tag.contains(" x1=") {
+    return [point_at(tag, "x1", "y1"), point_at(tag, "x2", "y2")]
+  }
+
+  attribute(tag, "points").words().map(pair => {
+    (x, some(y)) = pair.cut(',') else panic("{pair} isn't a point")
+    Point { x: number(x), y: number(y) }
+  })
+}
+
+fn point_at(tag: Str, x: Str, y: Str) -> Point {
+  Point { x: number(attribute(tag, x)), y: number(attribute(tag, y)) }
+}
+
+// Each tick on the rooms axis, as its label and its height.
+pub fn Panel.room_ticks(self) -> List<(Int, F64)> {
+  pieces(@source, `class="grid"`).map(tick => {
+    (whole(between(after(tick, "<text"), ">", "<")), number(attribute(tick, "y1")))
+  })
+}
