@@ -1,5 +1,7 @@
 // These tests run the real main on a simulated machine.
+import random
 import server/scenarios { CommandResult, run_command, start_command }
+import ./by_hand { Chain }
 import ./fixtures { inn_holidays, inn_ledger }
 
 fn with_tool(scene: fn()) {
@@ -136,3 +138,22 @@ test "it says when a row's date is in the future" with scenarios {
 }
 
 expect date_warning(none, fixtures.date("2026-03-24"), fixtures.date("2026-03-23")) is none
+
+// Invents a chain, and puts its files where the tool will read them.
+fn install_chain(seed: u64) -> Chain {
+  var rng = random.new(seed)
+  chain = by_hand.invent(edit rng)
+  scenarios.write_file("rooms", chain.reservations_file(edit rng))
+  scenarios.write_file("days", chain.holidays_file())
+  chain
+}
+
+test "the table agrees with one that's worked out by hand" (seed: u64) with scenarios {
+  with_tool(() => {
+    chain = install_chain(seed)
+    result = run_command("rooms days {chain.options()}")
+    expect result.exit_code == 0
+    expect result.stdout.lines()[2..].map(line => line.words().list().join(" "))
+      == by_hand.hotels.flat_map(hotel => chain.work_out(hotel)).map(night => night.line())
+  })
+}

@@ -1,0 +1,224 @@
+// Invents a small chain, and works out its nights slowly from README.md and NOTES.md alone.
+// It imports nothing from the program, so that the two can't share a mistake.
+import random { Rng }
+import time { Date }
+
+// A cancellation has no rooms.
+data Event { hotel: Text, id: Int, word: Text, day: Int, arrival: Int, departure: Int, rooms: Int }
+
+// Each reservation's events are in the order in which they happened.
+pub data Chain {
+  events: List<Event>,
+  holidays: List<(Int, Text)>,
+  as_of: Int,
+  nights: Int,
+  days: Int,
+  history_from: Int?,
+  season: Int,
+  min_matches: Int,
+  margin: Int,
+}
+
+pub data Figures { likely: Int, low: Int, high: Int, usual: Int, outlook: Text }
+
+// A curve's item n is the rooms held n days out. `so_far` begins at `days_left`.
+pub data Worked {
+  hotel: Text,
+  date: Date,
+  days_left: Int,
+  so_far: List<Int>,
+  matches: List<(Date, List<Int>)>,
+  figures: Figures?,
+  holiday: Text,
+}
+
+pub const hotels: List<Text> = ["Abbey", "Inn"]
+
+fn date(day: Int) -> Date { Date.from_day_number(day) }
+
+// Most of the trade is in the last few weeks, and at the same time a year before.
+fn some_day(edit rng: Rng, today: Int) -> Int {
+  today + 12 - rng.below(45) - if rng.chance(0.3) { 355 } else { 0 }
+}
+
+// Some stays are entered after their arrival, and some are changed or canceled after it.
+fn story(edit rng: Rng, hotel: Str, id: Int, arrival: Int) -> List<Event> {
+  var events = List<Event>(), day = arrival + 2 - rng.below(16)
+  for at in 0..1 + rng.below(3) {
+    first = arrival + rng.below(3)
+    departure = first + 1 + rng.below(6)
+    word = if at == 0 { "booked" } else { "changed" }
+    events.push(Event { hotel, id, word, day, arrival: first, departure, rooms: 1 + rng.below(5) })
+
+    // The file is shuffled, so two changes on one day would have no order.
+    day += rng.below(4) + if at == 0 { 0 } else { 1 }
+  }
+
+  if rng.chance(0.3) {
+    events.push(Event { hotel, id, word: "canceled", day, arrival: 0, departure: 0, rooms: 0 })
+  }
+
+  events
+}
+
+// The days run from before the new year until after the leap day of 2024.
+pub fn invent(edit rng: Rng) -> Chain {
+  as_of = Date { year: 2023, month: 12, day: 15 }.day_number() + rng.below(100)
+  var events = List<Event>()
+  for hotel in hotels {
+    for id in 0..1 + rng.below(40) {
+      events += story(edit rng, hotel, id, some_day(edit rng, as_of))
+    }
+  }
+
+  var holidays = List<(Int, Text)>()
+  for name in ["Fair", "Gala"] {
+    for first in [as_of + rng.below(6), some_day(edit rng, as_of), some_day(edit rng, as_of)] {
+      for day in first..first + rng.below(3) { holidays.push((day, name)) }
+    }
+  }
+
+  Chain {
+    events,
+    holidays,
+    as_of,
+    nights: 1 + rng.below(9),
+    days: 1 + rng.below(12),
+    history_from: if rng.chance(0.3) { some_day(edit rng, as_of) } else { none },
+    season: [0, 7, 20, 21, 21, 30][rng.below(6)],
+    min_matches: 1 + rng.below(4),
+    margin: rng.below(60),
+  }
+}
+
+pub fn Chain.reservations_file(self, edit rng: Rng) -> Text {
+  var lines = @events.map(event => {
+    stay = if event.rooms == 0 {
+      ",,"
+    } else {
+      "{date(event.arrival)},{date(event.departure)},{event.rooms}"
+    }
+
+    "{event.hotel},{event.id},{event.word},{date(event.day)},{stay}"
+  })
+
+  rng.shuffle(edit lines)
+  "hotel,reservation,event,date,arrival,departure,rooms\n" + lines.join("\n")
+}
+
+pub fn Chain.holidays_file(self) -> Text {
+  "date,holiday\n" + @holidays.map(((day, name)) => "{date(day)},{name}").join("\n")
+}
+
+pub fn Chain.options(self) -> Text {
+  history = if @history_from is some(day) { " --history-from {date(day)}" } else { "" }
+  "--as-of {date(@as_of)} --nights {@nights} --days {@days} --season {@season}"
+    + " --min-matches {@min_matches} --margin {@margin}{history}"
+}
+
+// Each event writes over what its reservation held before.
+fn Chain.held(self, hotel: Str, night: Int, day: Int) -> Int {
+  var book = [0; 40]
+  for event in @events {
+    if event.day <= day and event.hotel == hotel {
+      book[event.id] = if event.arrival <= night < event.departure { event.rooms } else { 0 }
+    }
+  }
+
+  book.sum()
+}
+
+fn Chain.curve(self, hotel: Str, night: Int) -> List<Int> {
+  List.filled_by(max(@days, @nights) + 1, days_left => @held(hotel, night, night - days_left))
+}
+
+// Such as ["Fair", "Gala, night 2"].
+fn Chain.holidays_on(self, day: Int) -> List<Text> {
+  var labels = List<Text>()
+  for (listed, name) in @holidays {
+    if listed != day { continue }
+    var nth = 1
+    while @holidays.has((day - nth, name)) { nth += 1 }
+    labels.push_unique(if nth == 1 { name } else { "{name}, night {nth}" })
+  }
+
+  labels
+}
+
+fn in_year(year: Int, day: Int) -> Int {
+  month = date(day).month
+  moved = Date.of(year, month, date(day).day) else Date { year, month, day: 28 }
+  moved.day_number()
+}
+
+fn Chain.is_match(self, night: Int, past: Int) -> Bool {
+  ours = @holidays_on(night)
+  theirs = @holidays_on(past)
+  if not ours.is_empty() or not theirs.is_empty() { return ours.any(each => theirs.has(each)) }
+  (night - past) % 7 == 0
+    and [2021, 2022, 2023].any(
+      year => (in_year(year, past) - in_year(2022, night)).abs() <= @season
+    )
+}
+
+fn Chain.nights_on_record(self, hotel: Str) -> List<Int> {
+  var first = @as_of - 400
+  while first <= @as_of and @held(hotel, first, first) == 0 { first += 1 }
+  List
+    .filled_by(@as_of + 1 - first, at => first + at)
+    .filter(day => day >= (@history_from else day))
+}
+
+// Drops the lowest and the highest count until one or two are left.
+pub fn median(counts: [Int]) -> Int {
+  var left = counts.sorted()
+  while left.size > 2 { left = left[1..left.size - 1] }
+  left.sum().floor_div(left.size)
+}
+
+fn Chain.figures(self, held: Int, days_left: Int, curves: [List<Int>]) -> Figures? {
+  if curves.size < @min_matches { return none }
+  ends = curves.map(curve => held + curve[0] - curve[days_left]).sorted()
+  likely = max(median(ends), 0)
+  usual = median(curves.map(curve => curve[0]))
+  is_normal = (likely - usual).abs() * 100 <= usual * @margin
+  Figures {
+    likely,
+    low: max(ends[0], 0),
+    high: max(ends[ends.size - 1], 0),
+    usual,
+    outlook: if is_normal { "normal" } else if likely < usual { "WEAK" } else { "strong" },
+  }
+}
+
+pub fn Chain.work_out(self, hotel: Str) -> List<Worked> {
+  on_record = @nights_on_record(hotel)
+  List.filled_by(@nights, at => {
+    days_left = at + 1
+    night = @as_of + days_left
+    so_far = copy @curve(hotel, night)[days_left..]
+    matches = on_record
+      .filter(past => @is_match(night, past))
+      .map(past => (date(past), @curve(hotel, past)))
+    Worked {
+      hotel,
+      date: date(night),
+      days_left,
+      figures: @figures(so_far[0], days_left, matches.map(past => past.1)),
+      so_far,
+      matches,
+      holiday: @holidays_on(night).join(" + "),
+    }
+  })
+}
+
+// The night's line in the table, with single spaces.
+pub fn Worked.line(self) -> Text {
+  weekday = ["Mon", "Tue", "Wed", "Thu", "Fri", "Sat", "Sun"][@date.weekday() - 1]
+  rest = match @figures {
+    some(made) => "{made.likely} {made.low}-{made.high} {made.usual} {@matches.size} {made.outlook}"
+    none => "- - - {@matches.size} no forecast"
+  }
+
+  "{@hotel} {weekday} {@date} {@so_far[0]} {rest} {@holiday}".trim()
+}
