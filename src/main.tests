@@ -1,8 +1,10 @@
 // These tests run the real main on a simulated machine.
 import random
+import time
 import server/scenarios { CommandResult, run_command, start_command }
-import ./by_hand { Chain }
+import ./by_hand { Chain, Worked }
 import ./fixtures { inn_holidays, inn_ledger }
+import ./read_chart { Panel }
 
 fn with_tool(scene: fn()) {
   scenarios.run(
@@ -155,5 +157,79 @@ test "the table agrees with one that's worked out by hand" (seed: u64) with scen
     expect result.exit_code == 0
     expect result.stdout.lines()[2..].map(line => line.words().list().join(" "))
       == by_hand.hotels.flat_map(hotel => chain.work_out(hotel)).map(night => night.line())
+  })
+}
+
+fn expect_curve(panel: Panel, night: Worked) {
+  expect panel.values("held")
+    == List.filled_by(night.so_far.size, ago => (night.days_left + ago, night.so_far[ago]))
+  expect panel.values("today") == [(night.days_left, night.so_far[0])]
+  expect panel.text("holiday") == night.holiday
+  expect panel.tooltip().lines()[1..].map(line => line.words().list()[1..].join(" "))
+    == night.matches.map(((date, curve)) => {
+      "{date.day} {time.month_names[date.month - 1][..3]} {date.year} ended with {curve[0]}"
+    })
+}
+
+fn expect_band(panel: Panel, night: Worked) {
+  expect panel.has("band") == (night.matches.size > 0)
+  if night.matches.is_empty() { return }
+
+  days = List.filled_by(night.days_left + night.so_far.size, days_left => {
+    night.matches.map(past => past.1[days_left]).sorted()
+  })
+
+  expect panel.values("median") == List.filled_by(days.size, at => (at, by_hand.median(days[at])))
+  for (class, left_out) in [("band", 0), ("core", night.matches.size / 4)] {
+    upper = List.filled_by(days.size, at => (at, days[at].reversed()[left_out]))
+    lower = List.filled_by(days.size, at => (at, days[at][left_out]))
+    expect panel.values(class) == upper + lower.reversed()
+  }
+}
+
+fn expect_forecast(panel: Panel, night: Worked) {
+  held = night.so_far[0]
+  made = night.figures else {
+    expect (panel.outlook(), panel.text("verdict end")) == ("unknown", "no forecast")
+    expect panel.text("note") == "{held} held · too few matches"
+    expect not ["range", "ahead", "final", "likely"].any(mark => panel.has(mark))
+    return
+  }
+
+  expect panel.outlook() == made.outlook.lower_ascii()
+  expect panel.text("verdict end") == match made.outlook {
+    "WEAK" => "▼ WEAK"
+    "strong" => "▲ strong"
+    else => ""
+  }
+
+  expect panel.text("note") == "{held} held · likely {made.likely} · usual {made.usual}"
+  expect panel.text("likely") == "{made.likely}"
+  expect panel.values("final") == [(0, made.likely)]
+  expect panel.values("range") == [(0, made.low), (0, made.high)]
+  expect panel.values("ahead") == List.filled_by(night.days_left + 1, until => {
+    ends = night.matches.map(past => held + past.1[until] - past.1[night.days_left])
+    (until, max(by_hand.median(ends), 0))
+  })
+}
+
+test "the chart, read by its axes, agrees with what's worked out by hand" (seed: u64)
+    with scenarios {
+  with_tool(() => {
+    chain = install_chain(seed)
+    sections = read_chart.page(chart_with(chain.options())).sections
+    expect sections.map(section => section.name) == by_hand.hotels
+    for section in sections {
+      nights = chain.work_out(section.name)
+      weak = nights.count(night => night.figures?.outlook == "WEAK")
+      unknown = nights.count(night => night.figures is none)
+      expect section.headline.ends_with(" · {weak} weak · {unknown} with no forecast")
+      expect section.panels.size == nights.size
+      for at, panel in section.panels {
+        expect_curve(panel, nights[at])
+        expect_band(panel, nights[at])
+        expect_forecast(panel, nights[at])
+      }
+    }
   })
 }

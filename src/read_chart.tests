@@ -82,3 +82,24 @@ pub fn Panel.room_ticks(self) -> List<(Int, F64)> {
     (whole(between(after(tick, "<text"), ">", "<")), number(attribute(tick, "y1")))
   })
 }
+
+fn Panel.day_ticks(self) -> List<(Int, F64)> {
+  pieces(@source, `class="tick middle"`).map(tick => {
+    (whole(between(tick, ">", "<")), number(attribute(tick, "x")))
+  })
+}
+
+// The nearest whole number to `pixels` on an axis with these ticks.
+fn along(ticks: [(Int, F64)], pixels: F64) -> Int {
+  (low, start) = ticks[0]
+  (high, end) = ticks[ticks.size - 1]
+  steps = ((pixels - start) / (end - start) * F64(high - low)).round()
+  low + (steps.to_int() else panic("an axis has two ticks"))
+}
+
+// The points of a mark, as the days left and the rooms that the axes give them.
+pub fn Panel.values(self, class: Str) -> List<(Int, Int)> {
+  days = @day_ticks()
+  rooms = @room_ticks()
+  @points(class).map(point => (along(days, point.x), along(rooms, point.y)))
+}
