@@ -130,6 +130,52 @@ test "the chart never replaces an input" with scenarios {
   })
 }
 
+test "a chart that can't be saved is reported, and the old one is kept" with scenarios {
+  with_tool(() => {
+    old_chart = chart_with("--nights 1")
+    scenarios.main_host().edit_disk(disk => disk.free_bytes = 0)
+    expect run_command("rooms days -o chart.svg")
+      == refusal(3, "the chart wasn't saved: \"chart.svg\": the disk is full")
+    expect scenarios.read_file("chart.svg") == old_chart
+  })
+}
+
+test "a bad row in either file stops the run, even if it's after --as-of" with scenarios {
+  with_tool(() => {
+    command = "rooms days --as-of 2026-03-16 -o chart.svg"
+    scenarios.write_file("days", "{inn_holidays}2026-13-01,Fair")
+    expect run_command(command)
+      == refusal(1, "days, line 5: date: must be a date, such as 2026-01-02")
+    scenarios.write_file("days", inn_holidays)
+    scenarios.write_file("rooms", "{inn_ledger}Inn,5,canceled,2026-04-01,,,")
+    expect run_command(command) == refusal(1, "rooms, line 12: reservation 5 is canceled twice")
+    expect scenarios.read_file("chart.svg") is none
+  })
+}
+
+test "the defaults and the limits are those that the notes give" with scenarios {
+  with_tool(() => {
+    expect chart_with("") == chart_with("--nights 28 --days 60")
+    help = run_command("--help").stdout
+    expect help.contains("(0 to 182) (21 by default)") and help.contains("(15 by default)")
+    expect help.contains("(at least 1) (3 by default)")
+    expect run_command("rooms days --nights 732").exit_code == 2
+    expect run_command("rooms days --days 732").exit_code == 2
+    expect run_command("rooms days --days 731 --nights 3") == CommandResult { stdout: three_nights }
+  })
+}
+
+test "the calendar's first and last nights can be shown" with scenarios {
+  with_tool(() => {
+    expect chart_with("--as-of 0000-01-01 --nights 1").contains("Sun 2 Jan 0")
+    scenarios.write_file(
+      "rooms",
+      "{fixtures.ledger_header}Inn,1,booked,9999-12-01,9999-12-01,9999-12-31,2",
+    )
+    expect first_night("--as-of 9999-12-30 --nights 1") == "Inn Fri 9999-12-31 0 0 0-0 2 3 WEAK"
+  })
+}
+
 test "it says when a row's date is in the future" with scenarios {
   with_tool(() => {
     scenarios.write_file("rooms", "{inn_ledger}Inn,4,canceled,2062-03-23,,,")
@@ -140,6 +186,7 @@ test "it says when a row's date is in the future" with scenarios {
 }
 
 expect date_warning(none, fixtures.date("2026-03-24"), fixtures.date("2026-03-23")) is none
+expect date_warning(none, fixtures.date("2026-03-25"), fixtures.date("2026-03-23")) is not none
 
 // Invents a chain, and puts its files where the tool will read them.
 fn install_chain(seed: u64) -> Chain {

@@ -28,3 +28,12 @@ test "$(grep -Ec ' 80 +80-80 +80 +[0-9]+ +normal' table)" = 270
 test "$(grep -Ec ' 2 +no forecast +Diwali' table)" = 10
 test "$(grep -c 'class="night ' chart.svg)" = 280
 test "$(grep -c 'class="likely"' chart.svg)" = 270
+
+# A table that can't be written is reported by the exit code.
+if [ -w /dev/full ]; then
+  head -n 100 reservations.csv > few.csv
+  code=0
+  "$PROGRAM" few.csv holidays.csv > /dev/full 2> errors || code=$?
+  test "$code" = 3
+  grep -q '^pace: the table is incomplete' errors
+fi
