@@ -212,13 +212,16 @@ pub fn Chain.work_out(self, hotel: Str) -> List<Worked> {
   })
 }
 
+pub fn weekday(night: Date) -> Text {
+  ["Mon", "Tue", "Wed", "Thu", "Fri", "Sat", "Sun"][night.weekday() - 1]
+}
+
 // The night's line in the table, with single spaces.
 pub fn Worked.line(self) -> Text {
-  weekday = ["Mon", "Tue", "Wed", "Thu", "Fri", "Sat", "Sun"][@date.weekday() - 1]
   rest = match @figures {
     some(made) => "{made.likely} {made.low}-{made.high} {made.usual} {@matches.size} {made.outlook}"
     none => "- - - {@matches.size} no forecast"
   }
 
-  "{@hotel} {weekday} {@date} {@so_far[0]} {rest} {@holiday}".trim()
+  "{@hotel} {weekday(@date)} {@date} {@so_far[0]} {rest} {@holiday}".trim()
 }

@@ -56,6 +56,13 @@ test "a spreadsheet's export is read" {
   expect parse(text) == ledger_of([booking])
 }
 
+test "an empty row doesn't end the file, and still counts as a line" {
+  empty = each("", ",,,,,,", " , ,,,,,")
+  other = "Inn,2,booked,2026-03-05,2026-03-10,2026-03-11,1"
+  expect ledger_of([booking, empty, other]) == ledger_of([booking, other])
+  expect mistake_in([booking, empty, booking]) == "4: reservation 1 is booked twice"
+}
+
 test "a history that can't have happened is refused" {
   canceled = "Inn,1,canceled,2026-03-06,,,"
   changed = "Inn,1,changed,2026-03-07,2026-03-10,2026-03-11,1"

@@ -55,13 +55,14 @@ test "one hotel's nights aren't another's matches" with scenarios {
   with_tool(() => {
     scenarios.write_file("rooms", "{inn_ledger}Abbey,1,booked,2026-03-01,2026-03-17,2026-03-25,50")
     expect first_night("--nights 1") == "Abbey Tue 2026-03-24 50 - - - 1 no forecast"
-    expect run_command("rooms days --nights 3 --hotel inn")
+    expect run_command("rooms days --nights 3 --hotel {each("inn", "INN")}")
       == CommandResult { stdout: three_nights }
   })
 }
 
 test "it says when the records may be stale" with scenarios {
   with_tool(() => {
+    expect run_command("rooms days --as-of 2026-03-23").stderr == ""
     result = run_command("rooms days --as-of 2026-03-24")
     expect result.exit_code == 0
     expect result.stderr
@@ -100,6 +101,7 @@ test "the chart has a panel for each night, and agrees with the table" with scen
     svg = chart_with("--nights 3")
     expect svg.starts_with("<svg xmlns=") and svg.ends_with("</svg>\n")
     expect svg.count(`class="night `) == 3 and svg.count(`class="likely"`) == 2
+    expect svg.contains(">Booking pace as of Mon 23 Mar 2026<")
     expect svg.contains("3 nights · 1 weak · 1 with no forecast")
     expect svg.contains("3 held · likely 8 · usual 12")
     expect svg.contains("<title>Wed 25 Mar 2026 Fair\nFri 6 Mar 2026 ended with 20</title>")
@@ -207,15 +209,25 @@ test "the table agrees with one that's worked out by hand" (seed: u64) with scen
   })
 }
 
+// Such as "Tue 24 Mar".
+fn short_date(date: time.Date) -> Text {
+  "{by_hand.weekday(date)} {date.day} {time.month_names[date.month - 1][..3]}"
+}
+
+fn expect_labels(panel: Panel, night: Worked) {
+  expect panel.text("date") == short_date(night.date)
+  expect panel.text("holiday") == night.holiday
+  expect panel.source.contains(">{night.matches.size.with_noun("match", "matches")}<")
+  expect panel.tooltip().lines()[1..].join("\n")
+    == night.matches
+      .map(((date, curve)) => "{short_date(date)} {date.year} ended with {curve[0]}")
+      .join("\n")
+}
+
 fn expect_curve(panel: Panel, night: Worked) {
   expect panel.values("held")
     == List.filled_by(night.so_far.size, ago => (night.days_left + ago, night.so_far[ago]))
   expect panel.values("today") == [(night.days_left, night.so_far[0])]
-  expect panel.text("holiday") == night.holiday
-  expect panel.tooltip().lines()[1..].map(line => line.words().list()[1..].join(" "))
-    == night.matches.map(((date, curve)) => {
-      "{date.day} {time.month_names[date.month - 1][..3]} {date.year} ended with {curve[0]}"
-    })
 }
 
 fn expect_band(panel: Panel, night: Worked) {
@@ -273,6 +285,7 @@ test "the chart, read by its axes, agrees with what's worked out by hand" (seed:
       expect section.headline.ends_with(" · {weak} weak · {unknown} with no forecast")
       expect section.panels.size == nights.size
       for at, panel in section.panels {
+        expect_labels(panel, nights[at])
         expect_curve(panel, nights[at])
         expect_band(panel, nights[at])
         expect_forecast(panel, nights[at])

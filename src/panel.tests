@@ -1,5 +1,5 @@
 import ./fixtures { date }
-import ./holidays { Night }
+import ./holidays { HolidayNight, Night }
 import ./pace { PastNight }
 
 fn tuesday() -> ComingNight {
@@ -33,6 +33,25 @@ test "the curve stops today, and the forecast carries it on over the band" {
       "Tue 10 Mar 2026 ended with 6",
     )
   )
+}
+
+test "each label is beside what it names" {
+  svg = drawn(tuesday())
+  expect svg.contains(`<text class="likely" x="245" y="106" dy="4">5</text>`)
+  expect svg.contains(`<text class="tick end" x="33" y="76" dy="3">8</text>`)
+  expect svg.contains(`<text class="tick middle" x="38" y="170">2</text>`)
+  expect svg.count("tick middle") == 3
+}
+
+test "the band is drawn first, so that it hides nothing" {
+  (_, some(over_band)) = drawn(tuesday()).cut_text(`class="core"`) else panic("it has a band")
+  expect over_band.contains(each(`class="held"`, `class="ahead"`, `class="final"`))
+}
+
+test "a long holiday name stops short of the count of matches" {
+  holiday = HolidayNight { name: "x".repeat(60), key: "x", position: 1 }
+  svg = drawn(ComingNight { ..tuesday(), night: Night { ..tuesday().night, holidays: [holiday] } })
+  expect svg.contains(">{"x".repeat(26)}…</text>")
 }
 
 test "the middle half leaves out the lowest and the highest quarter" {
