@@ -199,9 +199,9 @@ fn replay(id: Str, events: [Event]) -> Reservation {
 
   var versions = List<Version>(), canceled: Date? = none
   sorted = events.sorted_by(each => (each.date, order_in_day(each.action), each.line))
-  prove is_in_order(sorted)
   proof possible_in_order(events, sorted)
   for at, event in sorted {
+    // Each event so far has become a version, apart from a cancellation at the end.
     invariant is_replayed(sorted[..at], versions, canceled)
 
     if conflict(event.action, not versions.is_empty(), canceled is not none) is some(reason) {

@@ -61,13 +61,10 @@ proof fn sorting_finds_rank(counts: [Int], sorted: [Int], rank: Int) {
   prove every value in counts { has_rank(counts, value, rank) == (value == sorted[rank]) } by {
     prove counts.count(each => each < value) == sorted.count(each => each < value)
     prove counts.count(each => each <= value) == sorted.count(each => each <= value)
-    prove if sorted[rank] < value { sorted[..rank + 1].count(each => each < value) == rank + 1 }
     prove if sorted[rank] <= value { sorted[..rank + 1].count(each => each <= value) == rank + 1 }
     prove if sorted[rank] >= value { sorted[rank..].count(each => each < value) == 0 }
     prove if sorted[rank] > value { sorted[rank..].count(each => each <= value) == 0 }
   }
-
-  prove counts.has(sorted[rank])
 }
 
 expect Spread.of([9, 1, 5, 3, 7])

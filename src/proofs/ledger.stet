@@ -36,8 +36,6 @@ proof fn possible_in_order(events: [Event], sorted: [Event]) {
   require is_permutation(sorted, events), is_in_order(sorted)
   claim is_well_formed(sorted) == (events.size == 0 or is_possible(events))
 
-  prove is_possible(events) == is_possible(sorted)
-
   if sorted.size > 0 {
     prove if is_well_formed(sorted) { is_possible(sorted) } by {
       prove sorted[1..].count(event => event.action is :booked(_)) == 0
@@ -47,13 +45,8 @@ proof fn possible_in_order(events: [Event], sorted: [Event]) {
     prove if is_possible(sorted) { is_well_formed(sorted) } by {
       prove any event in sorted { event.action is :booked(_) }
       prove sorted[0].action is :booked(_)
-      prove sorted[1..].count(event => event.action is :booked(_)) == 0
       prove every at, event in sorted {
         if event.action is :canceled { sorted[sorted.size - 1].action is :canceled }
-      }
-
-      prove if sorted[sorted.size - 1].action is :canceled {
-        sorted[..sorted.size - 1].count(event => event.action is :canceled) == 0
       }
     }
   }
@@ -71,14 +64,4 @@ proof fn replayed_follows(
   require is_replayed(sorted, reservation.versions, canceled),
     reservation.canceled == canceled?.day_number()
   claim follows(reservation, events, night, day)
-
-  if sorted.find_last_where(event => event.day() <= day) is some(last) {
-    prove held(reservation, night, day) == sorted[last].rooms_for(night)
-    prove events.has(sorted[last])
-    prove every event in events {
-      if is_last_word(event, events, day) { event == sorted[last] }
-    } by {
-      prove sorted.has(event)
-    }
-  }
 }

@@ -13,16 +13,6 @@ proof fn filtering_keeps_date_order(
 proof fn same_past_opens_together(a: Hotel, b: Hotel, plan: Plan, day: Int) {
   require have_the_same_past(a, b, plan), day <= plan.as_of.day_number()
   claim if has_opened(a, day) { has_opened(b, day) }
-
-  prove every reservation in a.reservations {
-    every night: Int {
-      if night <= day and held(reservation, night, night) > 0 { has_opened(b, day) }
-    }
-  } by {
-    prove hotel_held(a, night, night) > 0
-    prove hotel_held(b, night, night) > 0
-    prove any other in b.reservations { held(other, night, night) > 0 }
-  }
 }
 
 spec fn has_exactly_its_matches(
@@ -54,11 +44,7 @@ proof fn same_past_shares_matches(
     has_exactly_its_matches(b, calendar, plan, theirs)
   claim every past in ours.matches { theirs.matches.has(past) } by {
     same_past_opens_together(a, b, plan, past.night.date.day_number())
-    prove is_on_record(b, past.night.date.day_number(), plan)
     prove any other in theirs.matches { other.night == past.night }
-    prove every other in theirs.matches {
-      if other.night == past.night { other.curve == past.curve }
-    }
   }
 }
 
@@ -77,6 +63,8 @@ proof fn same_past_gives_same_matches(
 
   same_past_shares_matches(a, b, calendar, plan, ours, theirs)
   same_past_shares_matches(b, a, calendar, plan, theirs, ours)
+
+  // Two lists in date order with the same members are the same list.
   same_members_sorted(
     ours.matches,
     theirs.matches,
