@@ -9,6 +9,9 @@
   night by night, the second with earlier second nights. So list the same span in each year.
 - Should a forecast stop at the hotel's size? The spec supplies none, so it doesn't.
 - Can a canceled reservation be reinstated? Only under a new id.
+- Where do a hotel's records end? At the as-of day. So if one hotel's export stops early, its nights
+  since then are matches with no rooms, which lowers "usual". There's no warning of that while another
+  hotel has later rows.
 
 ## Rules that must always hold
 1. A curve counts exactly the rooms held on that day, including those changed or canceled later.

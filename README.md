@@ -50,15 +50,32 @@ that isn't listed is ordinary. Fixed holidays, fairs and closures can go in the 
 
 ## What's proved and what's tested
 
-Proved, of the reservations and holidays once they have been read:
+Proved, of the rows once they have been read:
+- Each reservation gets all of its own rows, and none of another's or of another hotel's. On any day it
+  holds what its latest row by then says. Its history is refused exactly when it can't have happened.
+- Every listed holiday is on its date, no other is, and a long holiday's nights are numbered from its first.
+
+Proved, of one hotel's reservations and the holidays:
 - Every point of every curve is exactly the rooms held on that day. A later change or cancellation
   doesn't alter it.
-- A holiday night's matches are all the same night of the same holiday. An ordinary night's are all
-  ordinary nights on its weekday. Every match is a night that's over.
-- A night has no forecast exactly when too few matches were found.
-- The forecasting rule never gives a count that's negative or outside its range. Given the same
-  matches and fewer rooms held, it never gives a higher count or a better outlook.
+- A night's matches are exactly the nights like it that are over and on the hotel's record, each once.
+  For a holiday, those are the same night of the same holiday. For an ordinary night, they are the ordinary
+  nights of its weekday and season. The record runs from the first night that ended with a room held, or
+  from `--history-from` if that's later, up to the as-of day.
+- A night has no forecast exactly when it has too few matches. Otherwise likely, range, usual and outlook
+  are as described above, from that night's own rooms, days left and matches. No forecast is below 0.
+- If the nights that are over sold the same, a night with fewer rooms held never gets a higher forecast
+  or a better outlook, and doesn't lose its forecast.
+- No count on the chart is larger than its panel's scale.
 
-Only tested: reading the files and keeping hotels apart, measuring the season, where a hotel's records
-begin, that no match is missed, the figures that go into a forecast and its exact answer, the table and
-the chart. Sums are checked for overflow at run time.
+Only tested:
+- Reading CSV, dates and options, accepting every valid row, and ignoring the case of names.
+- The steps that join the proved parts: collecting the reservations into hotels, `--hotel`, and the default
+  as-of day.
+- The table, the warnings, the exit codes, and the rest of the chart: its layout, and which count goes where.
+
+To cover those, tests run the whole command on invented chains. They compare the table, and the chart as
+read by its own axes, with a slow version that shares no code with the program (src/by_hand.tests).
+
+Checked at run time: that sums don't overflow and indexes are in range. The proofs are about runs that
+finish, and don't rule out a stop at one of those checks.
