@@ -200,11 +200,13 @@ fn compare(hotel: Hotel, night: Night, history: [Frozen<PastNight>], plan: Plan)
   ComingNight { night, days_left, so_far: curve[days_left..], matches, forecast }
 }
 
-// Whether two hotels held as many rooms as each other, on every day, for each night that's over.
+// Whether two hotels have the same curve for each night that's over.
 spec fn have_the_same_past(a: Hotel, b: Hotel, plan: Plan) -> Bool {
   every night: Int {
     every day: Int {
-      if night <= plan.as_of.day_number() { hotel_held(a, night, day) == hotel_held(b, night, day) }
+      if day <= night <= plan.as_of.day_number() {
+        hotel_held(a, night, day) == hotel_held(b, night, day)
+      }
     }
   }
 }
