@@ -36,6 +36,7 @@
 - A night with two holidays is matched with both.
 - February 29 has the season of the 28th, so it doesn't count as one of a season's days.
 - The median of an even number of counts is the mean of the middle two, rounded down.
+- A holiday's name that's too long for its panel is cut short. The tooltip and the table have all of it.
 - A night with no forecast still shows its curve and any matches.
 - Hotels, holidays, columns and events are named without regard to case, and "cancelled" is accepted.
   Reservation ids are exact, and each hotel has its own. Other columns and empty rows are ignored.

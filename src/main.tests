@@ -216,8 +216,15 @@ fn short_date(date: time.Date) -> Text {
 
 fn expect_labels(panel: Panel, night: Worked) {
   expect panel.text("date") == short_date(night.date)
-  expect panel.text("holiday") == night.holiday
-  expect panel.source.contains(">{night.matches.size.with_noun("match", "matches")}<")
+  count = night.matches.size.with_noun("match", "matches")
+  expect panel.source.contains(">{count}<")
+
+  // The caption has room for a letter in every 7 pixels, and the tooltip has the whole name.
+  room = (panel.width - 24) / 7 - count.size
+  expect panel.text("holiday")
+    == if night.holiday.size <= room { night.holiday } else { "{night.holiday[..room - 1]}…" }
+  expect panel.tooltip().lines()[0]
+    == "{short_date(night.date)} {night.date.year} {night.holiday}".trim()
   expect panel.tooltip().lines()[1..].join("\n")
     == night.matches
       .map(((date, curve)) => "{short_date(date)} {date.year} ended with {curve[0]}")
