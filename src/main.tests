@@ -70,6 +70,15 @@ test "it says when the records may be stale" with scenarios {
   })
 }
 
+test "it says when a hotel's rows stop early, though another hotel's go on" with scenarios {
+  with_tool(() => {
+    scenarios.write_file("rooms", "{inn_ledger}Abbey,1,booked,2026-03-13,2026-03-17,2026-03-25,50")
+    expect run_command("rooms days {each("", "--hotel abbey", "--as-of 2026-03-14")}").stderr
+      == "pace: Abbey: the latest row is dated 2026-03-13, so the days since count as having no bookings\n"
+    expect run_command("rooms days {each("--hotel inn", "--as-of 2026-03-13")}").stderr == ""
+  })
+}
+
 test "each mistake has its message and its exit code" with scenarios {
   with_tool(() => {
     expect run_command("days rooms")
