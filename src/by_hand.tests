@@ -225,3 +225,16 @@ pub fn Worked.line(self) -> Text {
 
   "{@hotel} {weekday(@date)} {@date} {@so_far[0]} {rest} {@holiday}".trim()
 }
+
+// The warning that the hotel's rows stop before the as-of day, if they do.
+fn Chain.early_end(self, hotel: Str) -> List<Text> {
+  days = @events.filter(event => event.hotel == hotel).map(event => event.day)
+  if days.any(day => day >= @as_of) { return [] }
+  latest = date(days.max() else panic("each hotel has rows"))
+  ["the latest row is dated {latest}, so the days since count as having no bookings"]
+}
+
+// The lines on standard error.
+pub fn Chain.warnings(self) -> List<Text> {
+  hotels.flat_map(hotel => @early_end(hotel).map(warning => "pace: {hotel}: {warning}"))
+}

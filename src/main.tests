@@ -218,6 +218,14 @@ test "the table agrees with one that's worked out by hand" (seed: u64) with scen
   })
 }
 
+test "each hotel gets the warnings that its own rows call for" (seed: u64) with scenarios {
+  with_tool(() => {
+    chain = install_chain(seed)
+    result = run_command("rooms days {chain.options()}")
+    expect result.stderr.lines().join("\n") == chain.warnings().join("\n")
+  })
+}
+
 // Such as "Tue 24 Mar".
 fn short_date(date: time.Date) -> Text {
   "{by_hand.weekday(date)} {date.day} {time.month_names[date.month - 1][..3]}"
