@@ -9,9 +9,8 @@
   night by night, the second with earlier second nights. So list the same span in each year.
 - Should a forecast stop at the hotel's size? The spec supplies none, so it doesn't.
 - Can a canceled reservation be reinstated? Only under a new id.
-- Where do a hotel's records end? At the as-of day. So if one hotel's export stops early, its nights
-  since then are matches with no rooms, which lowers "usual". There's no warning of that while another
-  hotel has later rows.
+- Where do a hotel's records end? At the as-of day, since a quiet spell looks just like an export that
+  stops early. The hotel gets a warning, but it still gets forecasts, and those may be wrong.
 
 ## Rules that must always hold
 1. A curve counts exactly the rooms held on that day, including those changed or canceled later.
@@ -31,8 +30,8 @@
   that's later. Use it if an export's first nights are incomplete. From then on, an empty night is a
   real match with no rooms.
 - The night of the as-of day is over, and the coming nights begin on the next day.
-- It warns if `--as-of` is after the latest row, or if there's no `--as-of` and that row is more than
-  a day in the future.
+- It warns of each hotel whose latest row is before the as-of day.
+- It warns if there's no `--as-of` and the file's latest row is more than a day in the future.
 - A night with two holidays is matched with both.
 - February 29 has the season of the 28th, so it doesn't count as one of a season's days.
 - The median of an even number of counts is the mean of the middle two, rounded down.

@@ -12,6 +12,7 @@ import ./matching { SeasonDays }
 import ./pace { Days, Plan }
 import ./sheet { BadRow }
 import ./summary
+import ./warnings
 
 // Compares each coming night's bookings with past nights like it, and warns of those that will
 // sell poorly.
@@ -72,21 +73,14 @@ fn Options.plan(self, last_day: Date) -> Plan {
   }
 }
 
-// Days past the real end of the records look as if nothing sold, which distorts every forecast.
+// Without --as-of, one mistyped date would move every hotel's nights into the future.
 fn date_warning(as_of: Date?, last_day: Date, today_in_utc: Date) -> Text? {
-  latest = "the latest row is dated {last_day}"
-  if as_of is some(chosen) {
-    return if chosen > last_day {
-      "{latest}, so the days since count as having no bookings"
-    } else {
-      none
-    }
-  }
-
   // A hotel's date may be a day ahead of UTC.
-  if time.days_between(today_in_utc, last_day) <= 1 { return none }
-  "{latest}, which is in the future; if that's a slip, mend it or give --as-of"
+  if as_of is not none or time.days_between(today_in_utc, last_day) <= 1 { return none }
+  "the latest row is dated {last_day}, which is in the future; if that's a slip, mend it or give --as-of"
 }
+
+fn warn(message: Str) { io.print_error("pace: {system.unquoted_line(message)}") }
 
 fn keep_hotel(edit records: Ledger, name: Str) {
   records.hotels.retain(hotel => unicode.name_key(hotel.name) == unicode.name_key(name))
@@ -109,7 +103,11 @@ fn run(options: Options) {
 
   plan = options.plan(records.last_day)
   if date_warning(options.as_of, records.last_day, time.date(Clock.now())) is some(warning) {
-    io.print_error("pace: {warning}")
+    warn(warning)
+  }
+
+  for hotel in records.hotels {
+    if warnings.early_end(hotel, plan.as_of) is some(warning) { warn("{hotel.name}: {warning}") }
   }
 
   hotels = records.hotels.map(hotel => pace.of_hotel(hotel, calendar, plan))

@@ -66,7 +66,7 @@ test "it says when the records may be stale" with scenarios {
     result = run_command("rooms days --as-of 2026-03-24")
     expect result.exit_code == 0
     expect result.stderr
-      == "pace: the latest row is dated 2026-03-23, so the days since count as having no bookings\n"
+      == "pace: Inn: the latest row is dated 2026-03-23, so the days since count as having no bookings\n"
   })
 }
 
@@ -129,6 +129,15 @@ test "a name can't break the chart" with scenarios {
     scenarios.write_file("days", inn_holidays.replace("Fair", "</title><i>"))
     svg = chart_with("")
     expect svg.contains("B&amp;B &lt;i&gt;\u{fffd}") and not svg.contains("<i>")
+  })
+}
+
+test "a name can't break a warning" with scenarios {
+  with_tool(() => {
+    scenarios.write_file("rooms", inn_ledger.replace("Inn", "\"Café\n\u{1b}[2J\""))
+    stderr = run_command("rooms days --as-of 2026-03-24").stderr
+    expect stderr.starts_with("pace: Café") and stderr.lines().size == 1
+    expect not stderr.contains("\u{1b}")
   })
 }
 

@@ -78,3 +78,6 @@ pub fn Reservation.first_night(self) -> DayNumber? {
     .filter(night => @rooms_held(night, night) > 0)
     .min()
 }
+
+// The day of its latest row.
+pub fn Reservation.last_day(self) -> DayNumber? { @canceled else @versions.last()?.since }
