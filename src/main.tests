@@ -79,6 +79,21 @@ test "it says when a hotel's rows stop early, though another hotel's go on" with
   })
 }
 
+test "it says when one stray row makes matches of the nights before the records" with scenarios {
+  with_tool(() => {
+    // The year is mistyped, or else the export has one guest who has lived there all along.
+    departure = each("2025-03-03", "2026-04-01")
+    scenarios.write_file("rooms", "{inn_ledger}Inn,7,booked,2025-03-01,2025-03-02,{departure},1")
+    expect first_night("").ends_with(" strong")
+    expect run_command("rooms days").stderr
+      == "pace: Inn: no stay began from 2025-03-03 to 2026-03-02, yet some of those nights are matches;"
+        + " if the rows are wrong, mend them or give --history-from\n"
+
+    expect first_night("--history-from 2026-03-03").ends_with(" WEAK")
+    expect run_command("rooms days --history-from 2026-03-03").stderr == ""
+  })
+}
+
 test "each mistake has its message and its exit code" with scenarios {
   with_tool(() => {
     expect run_command("days rooms")
