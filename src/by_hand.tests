@@ -116,8 +116,8 @@ pub fn Chain.options(self) -> Text {
     + " --min-matches {@min_matches} --margin {@margin}{history}"
 }
 
-// Each event writes over what its reservation held before.
-fn Chain.held(self, hotel: Str, night: Int, day: Int) -> Int {
+// The rooms of each reservation. Each event writes over what its reservation held before.
+fn Chain.book(self, hotel: Str, night: Int, day: Int) -> [Int; 40] {
   var book = [0; 40]
   for event in @events {
     if event.day <= day and event.hotel == hotel {
@@ -125,8 +125,10 @@ fn Chain.held(self, hotel: Str, night: Int, day: Int) -> Int {
     }
   }
 
-  book.sum()
+  book
 }
+
+fn Chain.held(self, hotel: Str, night: Int, day: Int) -> Int { @book(hotel, night, day).sum() }
 
 fn Chain.curve(self, hotel: Str, night: Int) -> List<Int> {
   List.filled_by(max(@days, @nights) + 1, days_left => @held(hotel, night, night - days_left))
@@ -234,7 +236,40 @@ fn Chain.early_end(self, hotel: Str) -> List<Text> {
   ["the latest row is dated {latest}, so the days since count as having no bookings"]
 }
 
+// The nights that ended with a reservation's rooms held for the first time.
+fn Chain.first_nights(self, hotel: Str) -> Set<Int> {
+  var ids = Set<Int>(), nights = Set<Int>()
+  for night in @as_of - 400..=@as_of {
+    for id, rooms in @book(hotel, night, night) {
+      if rooms > 0 and ids.add(id) { nights.add(night) }
+    }
+  }
+
+  nights
+}
+
+// Looks both ways from each match, and warns if it's among more than 90 nights with no new stay.
+fn Chain.doubtful_matches(self, hotel: Str) -> List<Text> {
+  began = @first_nights(hotel)
+  matches = @work_out(hotel).flat_map(night => night.matches.map(past => past.0.day_number()))
+  var found = List<Text>()
+  for night in matches.sorted().filter(night => not began.has(night)) {
+    var first = night, last = night
+    while not began.has(first - 1) { first -= 1 }
+    while last < @as_of and not began.has(last + 1) { last += 1 }
+    if last - first < 90 { continue }
+    found.push_unique(
+      "no stay began from {date(first)} to {date(last)}, yet some of those nights are matches;"
+        + " if the rows are wrong, mend them or give --history-from"
+    )
+  }
+
+  found
+}
+
 // The lines on standard error.
 pub fn Chain.warnings(self) -> List<Text> {
-  hotels.flat_map(hotel => @early_end(hotel).map(warning => "pace: {hotel}: {warning}"))
+  hotels.flat_map(hotel => {
+    (@early_end(hotel) + @doubtful_matches(hotel)).map(warning => "pace: {hotel}: {warning}")
+  })
 }
