@@ -9,8 +9,9 @@
   night by night, the second with earlier second nights. So list the same span in each year.
 - Should a forecast stop at the hotel's size? The spec supplies none, so it doesn't.
 - Can a canceled reservation be reinstated? Only under a new id.
-- Where do a hotel's records end? At the as-of day, since a quiet spell looks just like an export that
-  stops early. The hotel gets a warning, but it still gets forecasts, and those may be wrong.
+- Should a hotel with a hole in its records get forecasts? It does, with a warning, since a quiet spell
+  or a closure looks just like missing rows. If rows are missing, those forecasts are wrong. The warning
+  is on standard error, and isn't in the table or the chart.
 
 ## Rules that must always hold
 1. A curve counts exactly the rooms held on that day, including those changed or canceled later.
@@ -31,6 +32,8 @@
   real match with no rooms.
 - The night of the as-of day is over, and the coming nights begin on the next day.
 - It warns of each hotel whose latest row is before the as-of day.
+- It warns if a match is among more than 90 nights in a row on which no stay began at its hotel. One
+  stray old row causes that, and so does a closed season.
 - It warns if there's no `--as-of` and the file's latest row is more than a day in the future.
 - A night with two holidays is matched with both.
 - February 29 has the season of the 28th, so it doesn't count as one of a season's days.

@@ -106,11 +106,11 @@ fn run(options: Options) {
     warn(warning)
   }
 
-  for hotel in records.hotels {
-    if warnings.early_end(hotel, plan.as_of) is some(warning) { warn("{hotel.name}: {warning}") }
+  hotels = records.hotels.map(hotel => pace.of_hotel(hotel, calendar, plan))
+  for at, hotel in records.hotels {
+    for warning in warnings.of_hotel(hotel, hotels[at], plan.as_of) { warn(warning) }
   }
 
-  hotels = records.hotels.map(hotel => pace.of_hotel(hotel, calendar, plan))
   if options.out is some(out) {
     io.save(out.path(), chart.svg(hotels, plan)) catch e {
       fail Failure { problem: :lost_output, message: "the chart wasn't saved: {e}" }

@@ -1,10 +1,55 @@
 // Warns of holes in a hotel's records. The nights in a hole pass for nights that didn't sell.
 import time { Date, DayNumber }
 import ./ledger { Hotel }
+import ./pace { HotelPace }
 
-// Each hotel's export may end on a different day.
-pub fn early_end(hotel: Hotel, as_of: Date) -> Text? {
-  latest = Date.from_day_number(try hotel.reservations.filter_map(each => each.last_day()).max())
-  if latest >= as_of { return none }
-  "the latest row is dated {latest}, so the days since count as having no bookings"
+// A hotel that's open doesn't go more nights than this without a new guest.
+const max_quiet_nights = 90
+
+// Nights in a row on which no stay began, including both ends.
+data Lull { first: DayNumber, last: DayNumber }
+
+pub fn of_hotel(hotel: Hotel, compared: HotelPace, as_of: Date) -> List<Text> {
+  var warnings = List<Text>()
+
+  // Each hotel's export may end on a different day.
+  if latest_row(hotel) is some(latest) and latest < as_of {
+    warnings.push("the latest row is dated {latest}, so the days since count as having no bookings")
+  }
+
+  // A closed season does no harm unless a coming night is compared with it.
+  for lull in long_lulls(hotel, as_of.day_number()) {
+    if not lull.has_a_match(compared) { continue }
+    warnings.push(
+      "no stay began from {Date.from_day_number(lull.first)} to {Date.from_day_number(lull.last)},"
+        + " yet some of those nights are matches;"
+        + " if the rows are wrong, mend them or give --history-from"
+    )
+  }
+
+  warnings.map(warning => "{hotel.name}: {warning}")
+}
+
+fn latest_row(hotel: Hotel) -> Date? {
+  Date.from_day_number(try hotel.reservations.filter_map(each => each.last_day()).max())
+}
+
+// These go by new stays and not by empty nights, which one long stay would hide.
+fn long_lulls(hotel: Hotel, as_of: DayNumber) -> List<Lull> {
+  first_nights = hotel.reservations.filter_map(each => each.first_night())
+  busy = Set.of(first_nights.filter(night => night <= as_of)).keys().sorted()
+
+  var lulls = List<Lull>()
+  for at, night in busy {
+    last = if busy.get(at + 1) is some(next) { next - 1 } else { as_of }
+    if last - night > max_quiet_nights { lulls.push(Lull { first: night + 1, last }) }
+  }
+
+  lulls
+}
+
+fn Lull.has_a_match(self, compared: HotelPace) -> Bool {
+  compared.nights.any(
+    coming => coming.matches.any(past => @first <= past.night.date.day_number() <= @last)
+  )
 }

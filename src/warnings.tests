@@ -1,0 +1,44 @@
+import ./fixtures { date, ledger_header }
+import ./forecasts { Policy }
+import ./holidays
+import ./pace { Plan }
+
+// The spans that are warned of, for a hotel with a week's stay from each of `arrivals`. The one
+// coming night is a Fair, as was the night `fair`.
+fn spans(arrivals: [Str], fair: Str, as_of: Str = "2025-12-01") -> List<Text> {
+  rows = arrivals.map(day => "Inn,{day},booked,2024-01-01,{day},{later(day, 7)},1")
+  hotel = ledger.parse(ledger_header + rows.join("\n")).hotels[0]
+  calendar = holidays.parse("date,holiday\n{fair},Fair\n{later(as_of, 1)},Fair")
+  plan = Plan {
+    as_of: date(as_of),
+    nights: 1,
+    horizon: 1,
+    history_from: none,
+    season_days: 21,
+    policy: Policy { min_matches: 3, margin: 15 },
+  }
+
+  of_hotel(hotel, pace.of_hotel(hotel, calendar, plan), plan.as_of)
+    .filter_map(warning => warning.strip_prefix("Inn: no stay began from "))
+    .map(rest => rest.cut(',').0)
+}
+
+fn later(day: Str, days: Int) -> Date { date(day).plus_days(days) else panic("it's near 2025") }
+
+test "91 nights with no new stay are too many, but 90 aren't" {
+  expect spans(["2025-01-01", "2025-04-02"], fair: "2025-02-01").is_empty()
+  expect spans(["2025-04-03", "2025-01-01"], fair: "2025-02-01") == ["2025-01-02 to 2025-04-02"]
+}
+
+test "a closed season is passed over unless it has a match" {
+  arrivals = ["2025-01-01", "2025-06-01"]
+  expect spans(arrivals, fair: each("2025-01-01", "2025-06-01")).is_empty()
+  expect spans(arrivals, fair: each("2025-01-02", "2025-05-31")) == ["2025-01-02 to 2025-05-31"]
+}
+
+test "the last lull ends on the as-of day, whatever is booked after it" {
+  arrivals = ["2025-01-01", "2025-06-01"]
+  expect spans(arrivals, fair: "2025-02-01", as_of: "2025-04-01").is_empty()
+  expect spans(arrivals, fair: "2025-02-01", as_of: "2025-04-02") == ["2025-01-02 to 2025-04-02"]
+  expect spans(arrivals, fair: "2025-07-01") == ["2025-06-02 to 2025-12-01"]
+}
