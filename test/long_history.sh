@@ -34,4 +34,12 @@ check() {
   grep -Eq "^Grand +$line" table
 }
 
+# These are the ways to need many curves: more coming nights, more matches and a longer record.
 check 'Thu 2023-06-01 +0 +150 +150-150 +150 ' reservations.csv --as-of 2022-12-01 --nights 365
+check 'Fri 2022-12-02 +149 +150 +150-150 +150 ' reservations.csv --as-of 2022-12-01 --season 182
+
+(cat reservations.csv; echo Grand,x,booked,1900-01-01,1900-01-01,1900-01-02,1) > early.csv
+check 'Fri 2022-12-02 +149 ' early.csv --as-of 2022-12-01
+
+(cat reservations.csv; echo Grand,x,booked,2203-01-01,2023-02-01,2023-02-02,1) > late.csv
+check 'Sun 2203-01-02 +0 ' late.csv
