@@ -6,19 +6,69 @@ import ./reservations { Reservation, held }
 // count.
 pub type Curve = List<Int>
 
-pub fn curve(reservations: [Reservation], night: DayNumber, horizon: Size) -> Curve {
-  claim result.size == horizon + 1
-  claim every days_left in 0..result.size {
-    result[days_left] == reservations.sum(each => held(each, night, night - days_left))
+pub spec fn is_curve_of(
+  curve: [Int],
+  reservations: [Reservation],
+  night: Int,
+  horizon: Int,
+) -> Bool {
+  curve.size == horizon + 1 and every days_left, rooms in curve {
+    rooms == reservations.sum(each => held(each, night, night - days_left))
   }
+}
 
-  var rooms = List.filled(horizon + 1, 0)
-  for reservation in reservations {
-    if not reservation.ever_covers(night) { continue }
-    for days_left in 0..rooms.size {
-      rooms[days_left] += reservation.rooms_held(night, night - days_left)
+// The curves are made together so that each reservation only meets the nights around its stay.
+pub fn of_nights(reservations: [Reservation], nights: [DayNumber], horizon: Size) -> List<Curve> {
+  require nights.is_sorted()
+  claim result.size == nights.size
+  claim every at, curve in result { is_curve_of(curve, reservations, nights[at], horizon) }
+
+  var curves = List.filled(nights.size, List.filled(horizon + 1, 0))
+  for done, reservation in reservations {
+    invariant curves.size == nights.size
+    invariant every at, curve in curves {
+      is_curve_of(curve, reservations[..done], nights[at], horizon)
     }
+
+    add_to_nights(edit curves, reservation, nights)
   }
 
-  rooms
+  curves
+}
+
+spec fn has_gained(after: [Int], before: [Int], reservation: Reservation, night: Int) -> Bool {
+  after.size == before.size and every days_left, rooms in after {
+    rooms == before[days_left] + held(reservation, night, night - days_left)
+  }
+}
+
+fn add_to_nights(edit curves: List<Curve>, reservation: Reservation, nights: [DayNumber]) {
+  proved require nights.is_sorted(), curves.size == nights.size
+  claim curves.size == nights.size
+  claim every at, curve in curves { has_gained(curve, (old curves)[at], reservation, nights[at]) }
+
+  (first, end) = reservation.span() else return
+  from = nights.partition_point(night => night < first)
+  to = nights.partition_point(night => night < end)
+  for next in from..to {
+    invariant curves.size == nights.size
+    invariant every at, curve in curves {
+      if from <= at < next {
+        has_gained(curve, (old curves)[at], reservation, nights[at])
+      } else {
+        curve == (old curves)[at]
+      }
+    }
+
+    add_to_night(edit curves[next], reservation, nights[next])
+  }
+}
+
+fn add_to_night(edit curve: Curve, reservation: Reservation, night: DayNumber) {
+  claim has_gained(curve, old curve, reservation, night)
+
+  if not reservation.ever_covers(night) { return }
+  for days_left in 0..curve.size {
+    curve[days_left] += reservation.rooms_held(night, night - days_left)
+  }
 }

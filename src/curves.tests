@@ -4,6 +4,10 @@ fn version(since: DayNumber, arrival: DayNumber, departure: DayNumber, rooms: Ro
   Version { since, stay: Stay { arrival, departure, rooms } }
 }
 
+fn curve(reservations: [Reservation], night: DayNumber, horizon: Size) -> Curve {
+  of_nights(reservations, [night], horizon)[0]
+}
+
 test "a booking counts from the day that it's made" {
   booked = Reservation { versions: [version(8, 10, 11, 2)] }
   expect curve([booked], 10, 4) == [2, 2, 2, 0, 0]
@@ -43,4 +47,10 @@ test "leaving early frees only the nights that remain" {
   shortened = Reservation { versions: [version(5, 10, 13, 1), version(11, 10, 11, 1)] }
   expect curve([shortened], 10, 2) == [1, 1, 1]
   expect curve([shortened], 12, 2) == [0, 0, 1]
+}
+
+test "each of several nights gets its own curve, even if a stay moves past some of them" {
+  moved = Reservation { versions: [version(6, 14, 16, 1), version(9, 10, 11, 4)] }
+  expect of_nights([moved], [9, 10, 12, 15, 16], 7).map(each => each.sum()) == [0, 8, 0, 1, 0]
+  expect of_nights([moved], [], 7).is_empty()
 }

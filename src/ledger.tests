@@ -11,7 +11,7 @@ fn mistake_in(lines: [Str]) -> Text {
 }
 
 fn march_10(hotel: Hotel) -> List<Int> {
-  curves.curve(hotel.reservations, date("2026-03-10").day_number(), 6)
+  curves.of_nights(hotel.reservations, [date("2026-03-10").day_number()], 6)[0]
 }
 
 test "rows may come in any order" {
@@ -139,7 +139,7 @@ test "curves from a file agree with a book that's kept day by day" (stories: Lis
   }
 
   hotel = parse(ledger_header + lines.join("\n")).hotels[0]
-  expect curves.curve(hotel.reservations, date(march(10)).day_number(), 9)
+  expect curves.of_nights(hotel.reservations, [date(march(10)).day_number()], 9)[0]
     == totals[1..=10].reversed()
 }
 

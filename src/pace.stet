@@ -76,7 +76,20 @@ pub fn of_hotel(hotel: Hotel, calendar: Calendar, plan: Plan) -> HotelPace {
   })
 
   history = past_nights(hotel, calendar, nights, plan)
-  HotelPace { name: hotel.name, nights: nights.map(night => compare(hotel, night, history, plan)) }
+  own_curves = curves_of(hotel, nights, plan)
+  HotelPace {
+    name: hotel.name,
+    nights: List.filled_by(nights.size, at => compare(nights[at], own_curves[at], history, plan)),
+  }
+}
+
+fn curves_of(hotel: Hotel, nights: [Night], plan: Plan) -> List<Curve> {
+  claim result.size == nights.size
+  claim every at, curve in result {
+    curves.is_curve_of(curve, hotel.reservations, nights[at].date.day_number(), plan.horizon)
+  }
+
+  curves.of_nights(hotel.reservations, nights.map(night => night.date.day_number()), plan.horizon)
 }
 
 spec fn is_counted_so_far(hotel: Hotel, coming: ComingNight, plan: Plan) -> Bool {
@@ -146,8 +159,7 @@ fn first_stay(hotel: Hotel) -> DayNumber? {
   hotel.reservations.filter_map(each => each.first_night()).min()
 }
 
-// The nights on record that resemble any of `wanted`. Those before the hotel's first stay aren't
-// on record, since they would pass for nights that sold nothing.
+// The nights on record that resemble any of `wanted`, with their curves.
 fn past_nights(
   hotel: Hotel,
   calendar: Calendar,
@@ -163,36 +175,55 @@ fn past_nights(
   claim every night in wanted { has_every_match(result, night, hotel, calendar, plan) }
   claim is_in_date_order(result)
 
+  nights = like_nights(hotel, calendar, wanted, plan)
+  past_curves = curves_of(hotel, nights, plan)
+  List.filled_by(nights.size, at => Frozen.of(PastNight {
+    night: nights[at],
+    curve: past_curves[at],
+  }))
+}
+
+// Those before the hotel's first stay aren't on record, since they would pass for nights that sold
+// nothing.
+fn like_nights(hotel: Hotel, calendar: Calendar, wanted: [Night], plan: Plan) -> List<Night> {
+  claim every past in result {
+    is_on_record(hotel, past.date.day_number(), plan) and calendar.lists(past)
+  }
+
   opened = first_stay(hotel) else return []
   first = max(opened, plan.history_from?.day_number() else opened)
 
-  var history = List<Frozen<PastNight>>()
+  var found = List<Night>()
   for day in first..plan.as_of.day_number() + 1 {
-    invariant is_in_date_order(history)
-    invariant every past in history { past.night.date.day_number() < day }
+    invariant every later in 0..found.size {
+      every earlier in 0..later {
+        found[earlier].date.day_number() < found[later].date.day_number()
+      }
+    }
+
+    invariant every past in found {
+      first <= past.date.day_number() < day and calendar.lists(past)
+    }
+
     invariant every other: Night {
       if calendar.lists(other)
           and first <= other.date.day_number() < day
           and any coming in wanted { are_alike(coming, other, plan.season_days) } {
-        any past in history { past.night == other }
+        found.has(other)
       }
     }
 
     night = calendar.night(Date.from_day_number(day))
-    if wanted.any(coming => resembles(coming, night, plan.season_days)) {
-      curve = curves.curve(hotel.reservations, night.date.day_number(), plan.horizon)
-      history.push(Frozen.of(PastNight { night, curve }))
-    }
+    if wanted.any(coming => resembles(coming, night, plan.season_days)) { found.push(night) }
   }
 
-  history
+  found
 }
 
-fn compare(hotel: Hotel, night: Night, history: [Frozen<PastNight>], plan: Plan) -> ComingNight {
+fn compare(night: Night, curve: Curve, history: [Frozen<PastNight>], plan: Plan) -> ComingNight {
   claim if is_in_date_order(history) { is_in_date_order(result.matches) }
 
   days_left: Days = time.days_between(plan.as_of, night.date)
-  curve = curves.curve(hotel.reservations, night.date.day_number(), plan.horizon)
   matches = history.filter(past => resembles(night, past.night, plan.season_days))
   proof filtering_keeps_date_order(history, past => resembles(night, past.night, plan.season_days))
   forecast =

@@ -43,6 +43,19 @@ pub fn Reservation.ever_covers(self, night: Int) -> Bool {
   @versions.any(version => version.stay.covers(night))
 }
 
+// The earliest arrival and the latest departure that it has ever had.
+pub fn Reservation.span(self) -> (DayNumber, DayNumber)? {
+  claim every night: Int {
+    every day: Int {
+      held(self, night, day) == 0 or (result is some((first, end)) and first <= night < end)
+    }
+  }
+
+  first = try @versions.map(version => version.stay.arrival).min()
+  end = try @versions.map(version => version.stay.departure).max()
+  (first, end)
+}
+
 pub proof fn canceling_leaves_the_past_alone(
   kept: Reservation,
   canceled: Reservation,
