@@ -63,6 +63,17 @@ test "an empty row doesn't end the file, and still counts as a line" {
   expect mistake_in([booking, empty, booking]) == "4: reservation 1 is booked twice"
 }
 
+test "an empty row may be of any length, and may come before the header" {
+  empty = each(" ", "\t", ",,", ",,,,,,,,,")
+  expect ledger_of([booking, empty]) == ledger_of([booking])
+  expect parse("{empty}\n{ledger_header}{booking}") == ledger_of([booking])
+}
+
+test "columns that aren't used may share a name" {
+  expect parse("Name,{each("Name", "name")},{ledger_header}Ann Lee,Sun Tours,{booking}")
+    == ledger_of([booking])
+}
+
 test "a history that can't have happened is refused" {
   canceled = "Inn,1,canceled,2026-03-06,,,"
   changed = "Inn,1,changed,2026-03-07,2026-03-10,2026-03-11,1"
