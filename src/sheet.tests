@@ -55,3 +55,8 @@ test "a row that isn't empty must be as wide as the header" {
     "name,count,note\n{each("Lee,1", "Lee,1,,", "Lee,1,200,x", ",,,x")}"
   ) fails BadRow { line: 2, message: "a row has a different number of cells than the header" }
 }
+
+test "a cell may hold any text, and loses only the spaces around it" (name: Text) {
+  expect rows<Tally>("name,count\n{quoted(name)},1").map(row => row.record)
+    == [Tally { name: name.trim_chars(ascii_set(" \t")), count: 1 }]
+}
