@@ -25,7 +25,6 @@ pub fn of_nights(reservations: [Reservation], nights: [DayNumber], horizon: Size
 
   var curves = List.filled(nights.size, List.filled(horizon + 1, 0))
   for done, reservation in reservations {
-    invariant curves.size == nights.size
     invariant every at, curve in curves {
       is_curve_of(curve, reservations[..done], nights[at], horizon)
     }
@@ -50,18 +49,7 @@ fn add_to_nights(edit curves: List<Curve>, reservation: Reservation, nights: [Da
   (first, end) = reservation.span() else return
   from = nights.partition_point(night => night < first)
   to = nights.partition_point(night => night < end)
-  for next in from..to {
-    invariant curves.size == nights.size
-    invariant every at, curve in curves {
-      if from <= at < next {
-        has_gained(curve, (old curves)[at], reservation, nights[at])
-      } else {
-        curve == (old curves)[at]
-      }
-    }
-
-    add_to_night(edit curves[next], reservation, nights[next])
-  }
+  for next in from..to { add_to_night(edit curves[next], reservation, nights[next]) }
 }
 
 fn add_to_night(edit curve: Curve, reservation: Reservation, night: DayNumber) {

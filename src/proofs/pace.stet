@@ -61,6 +61,7 @@ proof fn same_past_gives_same_matches(
     has_exactly_its_matches(b, calendar, plan, theirs)
   claim ours.matches == theirs.matches
 
+  // Each hotel has all of the other's matches.
   same_past_shares_matches(a, b, calendar, plan, ours, theirs)
   same_past_shares_matches(b, a, calendar, plan, theirs, ours)
 
