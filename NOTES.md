@@ -11,7 +11,14 @@
 - Can a canceled reservation be reinstated? Only under a new id.
 - Should a hotel with a hole in its records get forecasts? It does, with a warning, since a quiet spell
   or a closure looks just like missing rows. If rows are missing, those forecasts are wrong. The warning
-  is on standard error, and isn't in the table or the chart.
+  is on standard error, and isn't in the table or the chart. A hole of 90 nights or fewer gets none.
+- Should it warn when the holiday list runs out? It doesn't, so this year's Easter, if it isn't listed, is
+  forecast as ordinary nights.
+- Can a cancellation be for only some of the rooms? No. It cancels the whole reservation, whatever its
+  row says of rooms and nights. To drop some, use a change.
+- Which of one day's changes came last? The last in the file, since rows have no time. So an export that's
+  sorted newest first gives the wrong one, with no warning.
+- Should a day-use booking, which departs on its day of arrival, be skipped? It's a bad row, and stops the run.
 
 ## Rules that must always hold
 1. A curve counts exactly the rooms held on that day, including those changed or canceled later.
@@ -42,4 +49,6 @@
 - A night with no forecast still shows its curve and any matches.
 - Hotels, holidays, columns and events are named without regard to case, and "cancelled" is accepted.
   Reservation ids are exact, and each hotel has its own. Other columns and empty rows are ignored.
+- The files must be UTF-8. A column that's used may appear only once, and each row that isn't empty must
+  have as many cells as the header.
 - A reservation has at most 1,000,000 rooms, and `--nights` and `--days` are at most 731.

@@ -21,7 +21,8 @@ read, and 3 if output was lost.
 
 ## What it reads
 
-The reservations have a row for each booking, change and cancellation. A change gives the whole new stay.
+The reservations have a row for each booking, change and cancellation. A change gives the whole new stay,
+and a cancellation ends all of it. If a reservation changes twice in a day, list the later change last.
 
     hotel,reservation,event,date,arrival,departure,rooms
     Harbor Inn,R1,booked,2026-01-05,2026-04-03,2026-04-05,2
@@ -48,6 +49,10 @@ that isn't listed is ordinary. Fixed holidays, fairs and closures can go in the 
 - **usual**: the matches' median final count.
 - **outlook**: WEAK or strong if likely is more than 15% below or above usual (`--margin`).
 
+Missing rows look like nights that didn't sell, which can hide a weak night or invent one. So it warns if
+a hotel's rows stop early, or if its matches come from a long stretch with no new stays. Check the rows
+before you trust that hotel's forecasts.
+
 ## What's proved and what's tested
 
 Proved, of the rows once they have been read:
@@ -68,14 +73,18 @@ Proved, of one hotel's reservations and the holidays:
   or a better outlook, and doesn't lose its forecast.
 - No count on the chart is larger than its panel's scale.
 
+Those proofs are about the rows as they're given. They can't tell that a row is missing or misdated.
+
 Only tested:
 - Reading CSV, dates and options, accepting every valid row, and ignoring the case of names.
 - The steps that join the proved parts: collecting the reservations into hotels, `--hotel`, and the default
   as-of day.
 - The table, the warnings, the exit codes, and the rest of the chart: its layout, and which count goes where.
+- That comparing the nights doesn't take far longer than reading the rows.
 
-To cover those, tests run the whole command on invented chains. They compare the table, and the chart as
-read by its own axes, with a slow version that shares no code with the program (src/by_hand.tests).
+To cover those, tests run the whole command on invented chains. They compare the table, the hotels'
+warnings, and the chart as read by its own axes, with a slow version that shares no code with the program
+(src/by_hand.tests).
 
 Checked at run time: that sums don't overflow and indexes are in range. The proofs are about runs that
 finish, and don't rule out a stop at one of those checks.
