@@ -341,3 +341,51 @@ test "the chart, read by its axes, agrees with what's worked out by hand" (seed:
     }
   })
 }
+
+// Runs the tool on these reservations and holidays, which are given without their headers.
+fn run_on(rows: [Str], options: Str, holiday_rows: [Str] = []) -> CommandResult {
+  scenarios.write_file("rooms", fixtures.ledger_header + rows.join("\n"))
+  scenarios.write_file("days", "date,holiday\n{holiday_rows.join("\n")}")
+  run_command("rooms days {options}")
+}
+
+test "a cancellation of part of a stay is refused, on its own line" with scenarios {
+  with_tool(() => {
+    booked = "Inn,G,booked,2026-03-01,2026-03-24,2026-03-26,12"
+    message = "reservation G is canceled only in part; use a change"
+    expect run_on([booked, "Inn,G,canceled,2026-03-23,,,2"], "--nights 2")
+      == refusal(1, "rooms, line 3: {message}")
+
+    // This one names the stay as it was booked, but a change has made it longer since.
+    canceled = "Inn,G,canceled,2026-03-23,2026-03-24,2026-03-26,12"
+    changed = "Inn,G,changed,2026-03-10,2026-03-24,2026-03-28,12"
+    expect run_on([canceled, booked, changed], "--nights 2 {each("", "--as-of 2026-03-05")}")
+      == refusal(1, "rooms, line 2: {message}")
+  })
+}
+
+test "a cancellation may name its whole stay, more than that, or no rooms" with scenarios {
+  with_tool(() => {
+    rows: List<Str> = [
+      "Inn,A,booked,2026-03-01,2026-03-24,2026-03-27,12",
+      "Inn,A,changed,2026-03-10,2026-03-25,2026-03-26,2",
+      "Inn,A,canceled,2026-03-23,2026-03-25,2026-03-26,2",
+      "Inn,B,booked,2026-03-01,2026-03-24,2026-03-26,5",
+      "Inn,B,canceled,2026-03-20,,,0",
+      "Inn,C,booked,2026-03-01,2026-03-24,2026-03-27,8",
+      "Inn,C,changed,2026-03-05,2026-03-25,2026-03-26,4",
+      "Inn,C,canceled,2026-03-21,2026-03-24,2026-03-27,8",
+      "Inn,D,booked,2026-03-02,2026-03-24,2026-03-25,3",
+    ]
+
+    stdout = """
+      As of Mon 2026-03-23
+      hotel  night           held  likely  range  usual  matches  outlook      holiday
+      Inn    Tue 2026-03-24     3       -      -      -        0  no forecast
+      Inn    Wed 2026-03-25     0       -      -      -        0  no forecast
+
+      """
+
+    expect run_on(rows, "--nights 2") == CommandResult { stdout }
+  })
+}
