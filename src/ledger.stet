@@ -1,6 +1,6 @@
 // Reads the file of bookings, changes and cancellations, and gathers its rows into reservations.
 import csv
-import time { Date }
+import time { Date, DayNumber }
 import unicode
 import ./reservations { Reservation, Rooms, Stay, Version, held }
 import ./sheet { BadRow, Name, Row }
@@ -24,7 +24,10 @@ data Entry {
 
 Entry is csv.Csv
 
-type Action = booked(Stay) | changed(Stay) | canceled
+// What a cancellation's row says of the stay that it ends. An empty cell says nothing.
+data Cancellation { arrival: DayNumber?, departure: DayNumber?, rooms: Int? }
+
+type Action = booked(Stay) | changed(Stay) | canceled(Cancellation)
 data Event { line: Int, date: Date, action: Action }
 
 // One hotel's events, by the id of their reservation.
@@ -54,7 +57,10 @@ spec fn tells(event: Event, row: Row<Entry>) -> Bool {
   event.line == row.line and event.date == entry.date and match event.action {
     :booked(stay) => word == "booked" and is_stay_of(stay, entry)
     :changed(stay) => word == "changed" and is_stay_of(stay, entry)
-    :canceled => word == "canceled" or word == "cancelled"
+    :canceled(said) => (word == "canceled" or word == "cancelled")
+      and said.arrival == entry.arrival?.day_number()
+      and said.departure == entry.departure?.day_number()
+      and said.rooms == entry.rooms
   }
 }
 
@@ -116,7 +122,11 @@ fn Entry.action(self, line: Int) -> Action {
   match @event.lower_ascii() {
     "booked" => :booked(@stay(line))
     "changed" => :changed(@stay(line))
-    "canceled" | "cancelled" => :canceled
+    "canceled" | "cancelled" => :canceled(Cancellation {
+      arrival: @arrival?.day_number(),
+      departure: @departure?.day_number(),
+      rooms: @rooms,
+    })
     else => fail BadRow { line, message: "event: must be booked, changed or canceled" }
   }
 }
@@ -139,9 +149,9 @@ fn Entry.stay(self, line: Int) -> Stay {
 
 // Dates have no time of day, so this orders one day's events. Its changes keep the file's order.
 table order_in_day(action: Action) -> Int {
-  :booked(_)  => 0
-  :changed(_) => 1
-  :canceled   => 2
+  :booked(_)   => 0
+  :changed(_)  => 1
+  :canceled(_) => 2
 }
 
 spec fn Event.day(self) -> Int { @date.day_number() }
@@ -149,10 +159,10 @@ spec fn Event.day(self) -> Int { @date.day_number() }
 // There's one booking, which nothing predates, and at most one cancellation, which nothing follows.
 spec fn is_possible(events: [Event]) -> Bool {
   events.count(event => event.action is :booked(_)) == 1
-    and events.count(event => event.action is :canceled) <= 1
+    and events.count(event => event.action is :canceled(_)) <= 1
     and every a in events {
       every b in events {
-        if a.action is :booked(_) or b.action is :canceled { a.day() <= b.day() }
+        if a.action is :booked(_) or b.action is :canceled(_) { a.day() <= b.day() }
       }
     }
 }
@@ -161,7 +171,7 @@ spec fn overrules(event: Event, other: Event) -> Bool {
   if event.day() != other.day() { return event.day() > other.day() }
   match (event.action, other.action) {
     (:changed(_), :changed(_)) => event.line > other.line
-    (:changed(_), :booked(_)) | (:canceled, :booked(_) | :changed(_)) => true
+    (:changed(_), :booked(_)) | (:canceled(_), :booked(_) | :changed(_)) => true
     else => false
   }
 }
@@ -188,12 +198,32 @@ spec fn follows(reservation: Reservation, events: [Event], night: Int, day: Int)
   }
 }
 
+// Whether a cancellation's cells take in this many rooms on `night`.
+spec fn Cancellation.takes_in(self, night: Int, rooms: Int) -> Bool {
+  (@arrival else night) <= night < (@departure else night + 1)
+    and not (1 <= (@rooms else rooms) < rooms)
+}
+
+// Whether a cancellation on `day` frees no room, on any night, that its row leaves out.
+spec fn frees_only_its_own(said: Cancellation, day: Int, reservation: Reservation) -> Bool {
+  every night: Int {
+    rooms = held(Reservation { ..reservation, canceled: none }, night, day)
+    rooms == 0 or said.takes_in(night, rooms)
+  }
+}
+
 // Fails unless the events make a booking, then any changes, and then at most one cancellation.
 fn replay(id: Str, events: [Event]) -> Reservation {
   claim succeeds == (events.size == 0 or is_possible(events))
   claim if succeeds {
     every night: Int {
       every day: Int { follows(result, events, night, day) }
+    }
+  }
+
+  claim if succeeds {
+    every event in events {
+      if event.action is :canceled(said) { frees_only_its_own(said, event.day(), result) }
     }
   }
 
@@ -211,7 +241,7 @@ fn replay(id: Str, events: [Event]) -> Reservation {
     match event.action {
       :booked(stay) | :changed(stay) =>
         versions.push(Version { since: event.date.day_number(), stay })
-      :canceled => canceled = event.date
+      :canceled(_) => canceled = event.date
     }
   }
 
@@ -226,10 +256,10 @@ fn replay(id: Str, events: [Event]) -> Reservation {
 }
 
 table conflict(action: Action, is_booked: Bool, is_canceled: Bool) -> Str? {
-  :booked(_)  | true  | _    => "is booked twice"
-  :changed(_) | false | _    => "is changed before it's booked"
-  :canceled   | false | _    => "is canceled before it's booked"
-  :changed(_) | _     | true => "is changed after it's canceled"
-  :canceled   | _     | true => "is canceled twice"
-  _           | _     | _    => none
+  :booked(_)   | true  | _    => "is booked twice"
+  :changed(_)  | false | _    => "is changed before it's booked"
+  :canceled(_) | false | _    => "is canceled before it's booked"
+  :changed(_)  | _     | true => "is changed after it's canceled"
+  :canceled(_) | _     | true => "is canceled twice"
+  _            | _     | _    => none
 }

@@ -154,4 +154,42 @@ test "curves from a file agree with a book that's kept day by day" (stories: Lis
     == totals[1..=10].reversed()
 }
 
+// A stay's cells, each of which may be a little more or less than in any other.
+data Cells { arrival: Few, extra_nights: Few, extra_rooms: Few }
+
+fn Cells.stay(self) -> [Int; 3] {
+  [10 + @arrival, 11 + @arrival + @extra_nights, 1 + @extra_rooms]
+}
+
+// `offsets` says how far each of the cancellation's cells is from the last stay's, unless it's
+// empty.
+test "a cancellation is refused exactly when it leaves out some of the last stay" (
+  first: Cells,
+  changes: [Cells?; 2],
+  offsets: [Few?; 3],
+  is_one_day: Bool,
+) {
+  stays = ([first] + changes.filter_map(change => change)).map(cells => cells.stay())
+  var lines = List.filled_by(stays.size, at => {
+    [arrival, departure, rooms] = stays[at]
+    event = if at == 0 { "booked" } else { "changed" }
+    day = if is_one_day { 3 } else { 1 + at }
+    "Inn,G,{event},{march(day)},{march(arrival)},{march(departure)},{rooms}"
+  })
+
+  last = stays[stays.size - 1]
+  said = List.filled_by(3, at => offsets[at].map(offset => last[at] + offset - 2))
+  dates = said[..2].map(day => day.map(each => march(each)) else "").join(",")
+  lines.insert(0, "Inn,G,canceled,{march(3)},{dates},{said[2].map(rooms => "{rooms}") else ""}")
+
+  var is_left_out = false
+  for night in last[0]..last[1] {
+    if night < (said[0] else 0) or night >= (said[1] else 31) { is_left_out = true }
+  }
+
+  if said[2] is some(rooms) and rooms > 0 and last[2] - rooms > 0 { is_left_out = true }
+  expect mistake_in(lines.map(line => line[..]))
+    == if is_left_out { "2: reservation G is canceled only in part; use a change" } else { "none" }
+}
+
 fn march(day: Int) -> Text { "2026-03-{day.zero_pad(2)}" }

@@ -11,7 +11,7 @@ spec fn is_in_order(events: [Event]) -> Bool {
 spec fn is_well_formed(sorted: [Event]) -> Bool {
   every at, event in sorted {
     (event.action is :booked(_)) == (at == 0)
-      and (event.action is not :canceled or at == sorted.size - 1)
+      and (event.action is not :canceled(_) or at == sorted.size - 1)
   }
 }
 
@@ -26,7 +26,7 @@ spec fn is_replayed(sorted: [Event], versions: [Version], canceled: Date?) -> Bo
     and sorted.size == versions.size + (if canceled is none { 0 } else { 1 })
     and (every at, version in versions { is_version_of(version, sorted[at]) })
     and (if canceled is some(date) {
-      sorted[versions.size].action is :canceled and sorted[versions.size].date == date
+      sorted[versions.size].action is :canceled(_) and sorted[versions.size].date == date
     } else {
       true
     })
@@ -39,14 +39,14 @@ proof fn possible_in_order(events: [Event], sorted: [Event]) {
   if sorted.size > 0 {
     prove if is_well_formed(sorted) { is_possible(sorted) } by {
       prove sorted[1..].count(event => event.action is :booked(_)) == 0
-      prove sorted[..sorted.size - 1].count(event => event.action is :canceled) == 0
+      prove sorted[..sorted.size - 1].count(event => event.action is :canceled(_)) == 0
     }
 
     prove if is_possible(sorted) { is_well_formed(sorted) } by {
       prove any event in sorted { event.action is :booked(_) }
       prove sorted[0].action is :booked(_)
       prove every at, event in sorted {
-        if event.action is :canceled { sorted[sorted.size - 1].action is :canceled }
+        if event.action is :canceled(_) { sorted[sorted.size - 1].action is :canceled(_) }
       }
     }
   }
