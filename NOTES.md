@@ -14,8 +14,6 @@
   is on standard error, and isn't in the table or the chart. A hole of 90 nights or fewer gets none.
 - Should it warn when the holiday list runs out? It doesn't, so this year's Easter, if it isn't listed, is
   forecast as ordinary nights.
-- Can a cancellation be for only some of the rooms? No. It cancels the whole reservation, whatever its
-  row says of rooms and nights. To drop some, use a change.
 - Which of one day's changes came last? The last in the file, since rows have no time. So an export that's
   sorted newest first gives the wrong one, with no warning.
 - Should a day-use booking, which departs on its day of arrival, be skipped? It's a bad row, and stops the run.
@@ -27,6 +25,7 @@
 4. A night is compared only with nights that are over, at the same hotel, and that the records cover.
 5. A night with too few matches gets no forecast, and every other night gets one.
 6. A night that has sold less never looks safer than it would have if it had sold more.
+7. A cancellation that names only part of a stay never silently removes all of it.
 
 ## Other rules
 - Days left are counted to each night of a stay, and not to the stay's first night.
@@ -34,6 +33,9 @@
   order, and then the cancellation. Only the state at the end of the day counts.
 - One bad row stops the run, and so does a history that can't have happened, such as a change before
   its booking. That includes rows after `--as-of`, which otherwise change no count.
+- A cancellation is compared with the stay that it ends, which is the last change, or else the booking.
+  It's partial, and so a bad row, if its rooms are at least 1 and fewer than that stay's, or its arrival
+  is later, or its departure is earlier. An empty cell says nothing. Any other cancellation ends the stay.
 - A hotel's records begin on the first night that ended with a room held, or at `--history-from` if
   that's later. Use it if an export's first nights are incomplete. From then on, an empty night is a
   real match with no rooms.

@@ -22,7 +22,8 @@ read, and 3 if output was lost.
 ## What it reads
 
 The reservations have a row for each booking, change and cancellation. A change gives the whole new stay,
-and a cancellation ends all of it. If a reservation changes twice in a day, list the later change last.
+and a cancellation ends all of it. A cancellation that names only some of the rooms or nights is a bad
+row, so use a change for that. If a reservation changes twice in a day, list the later change last.
 
     hotel,reservation,event,date,arrival,departure,rooms
     Harbor Inn,R1,booked,2026-01-05,2026-04-03,2026-04-05,2
@@ -57,7 +58,9 @@ before you trust that hotel's forecasts.
 
 Proved, of the rows once they have been read:
 - Each reservation gets all of its own rows, and none of another's or of another hotel's. On any day it
-  holds what its latest row by then says. Its history is refused exactly when it can't have happened.
+  holds what its latest row by then says.
+- A history that can't have happened is refused, and a cancellation never frees a room or a night that its
+  row leaves out. A history is refused only if it can't have happened, or is canceled in part.
 - Every listed holiday is on its date, no other is, and a long holiday's nights are numbered from its first.
 
 Proved, of one hotel's reservations and the holidays:

@@ -27,6 +27,24 @@ Entry is csv.Csv
 // What a cancellation's row says of the stay that it ends. An empty cell says nothing.
 data Cancellation { arrival: DayNumber?, departure: DayNumber?, rooms: Int? }
 
+// Whether a cancellation's cells take in this many rooms on `night`.
+spec fn Cancellation.takes_in(self, night: Int, rooms: Int) -> Bool {
+  (@arrival else night) <= night < (@departure else night + 1)
+    and not (1 <= (@rooms else rooms) < rooms)
+}
+
+fn Cancellation.is_partial(self, stay: Stay) -> Bool {
+  claim result == any night in stay.arrival..stay.departure { not @takes_in(night, stay.rooms) }
+
+  prove if @takes_in(stay.arrival, stay.rooms) and @takes_in(stay.departure - 1, stay.rooms) {
+    every night in stay.arrival..stay.departure { @takes_in(night, stay.rooms) }
+  }
+
+  (@rooms is some(rooms) and 1 <= rooms < stay.rooms)
+    or (@arrival is some(arrival) and arrival > stay.arrival)
+    or (@departure is some(departure) and departure < stay.departure)
+}
+
 type Action = booked(Stay) | changed(Stay) | canceled(Cancellation)
 data Event { line: Int, date: Date, action: Action }
 
@@ -198,12 +216,6 @@ spec fn follows(reservation: Reservation, events: [Event], night: Int, day: Int)
   }
 }
 
-// Whether a cancellation's cells take in this many rooms on `night`.
-spec fn Cancellation.takes_in(self, night: Int, rooms: Int) -> Bool {
-  (@arrival else night) <= night < (@departure else night + 1)
-    and not (1 <= (@rooms else rooms) < rooms)
-}
-
 // Whether a cancellation on `day` frees no room, on any night, that its row leaves out.
 spec fn frees_only_its_own(said: Cancellation, day: Int, reservation: Reservation) -> Bool {
   every night: Int {
@@ -212,9 +224,26 @@ spec fn frees_only_its_own(said: Cancellation, day: Int, reservation: Reservatio
   }
 }
 
-// Fails unless the events make a booking, then any changes, and then at most one cancellation.
+// Whether a cancellation leaves out some rooms or nights of the last change, or else the booking.
+spec fn is_canceled_in_part(events: [Event]) -> Bool {
+  any cancellation in events {
+    any last in events {
+      cancellation.action is :canceled(said)
+        and last.action is :booked(stay) | :changed(stay)
+        and said.is_partial(stay)
+        and every other in events { other.action is :canceled(_) or not overrules(other, last) }
+    }
+  }
+}
+
+// Fails unless the events make a booking, then any changes, and then at most one cancellation,
+// which is of the whole stay.
 fn replay(id: Str, events: [Event]) -> Reservation {
-  claim succeeds == (events.size == 0 or is_possible(events))
+  claim if succeeds { events.size == 0 or is_possible(events) }
+  claim if fails {
+    events.size > 0 and (not is_possible(events) or is_canceled_in_part(events))
+  }
+
   claim if succeeds {
     every night: Int {
       every day: Int { follows(result, events, night, day) }
@@ -233,6 +262,7 @@ fn replay(id: Str, events: [Event]) -> Reservation {
   for at, event in sorted {
     // Each event so far has become a version, apart from a cancellation at the end.
     invariant is_replayed(sorted[..at], versions, canceled)
+    invariant ends_whole(sorted[..at], versions)
 
     if conflict(event.action, not versions.is_empty(), canceled is not none) is some(reason) {
       fail BadRow { line: event.line, message: "reservation {id} {reason}" }
@@ -241,7 +271,17 @@ fn replay(id: Str, events: [Event]) -> Reservation {
     match event.action {
       :booked(stay) | :changed(stay) =>
         versions.push(Version { since: event.date.day_number(), stay })
-      :canceled(_) => canceled = event.date
+      :canceled(said) => {
+        if said.is_partial(versions[versions.size - 1].stay) {
+          proof partial_in_order(events, sorted, at, said, versions[versions.size - 1].stay)
+          fail BadRow {
+            line: event.line,
+            message: "reservation {id} is canceled only in part; use a change",
+          }
+        }
+
+        canceled = event.date
+      }
     }
   }
 
@@ -252,6 +292,7 @@ fn replay(id: Str, events: [Event]) -> Reservation {
     replayed_follows(events, sorted, reservation, canceled, night, day)
   }
 
+  proof replayed_frees_only_its_own(events, sorted, reservation, canceled)
   reservation
 }
 
