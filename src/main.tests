@@ -389,3 +389,75 @@ test "a cancellation may name its whole stay, more than that, or no rooms" with 
     expect run_on(rows, "--nights 2") == CommandResult { stdout }
   })
 }
+
+fn unlisted(name: Str, day: Str) -> Text {
+  "pace: the holiday {name} isn't listed in the 400 days after {day},"
+    + " so its next nights may be counted as ordinary\n"
+}
+
+const one_stay = "Inn,A,booked,2026-03-23,2026-03-24,2026-03-26,6"
+
+test "it says when a holiday's list runs out, or skips a year" with scenarios {
+  with_tool(() => {
+    stdout = """
+      As of Mon 2026-03-23
+      hotel  night           held  likely  range  usual  matches  outlook      holiday
+      Inn    Tue 2026-03-24     6       -      -      -        0  no forecast
+      Inn    Wed 2026-03-25     6       -      -      -        0  no forecast
+
+      """
+
+    // The last coming night is 320 days after the Regatta, and the first is 400 after Carnival.
+    expect run_on([one_stay], "--nights 2", ["2025-05-08,Regatta", "2025-05-09,Regatta"])
+      == CommandResult { stdout, stderr: unlisted("Regatta", "2025-05-09") }
+    expect run_on([one_stay], "--nights 2", ["2025-02-17,Carnival", "2027-02-08,Carnival"])
+      == CommandResult { stdout, stderr: unlisted("Carnival", "2025-02-17") }
+    expect run_on([one_stay], "--nights 2", ["2025-05-10,Regatta", "2025-02-16,Carnival"])
+      == CommandResult { stdout }
+  })
+}
+
+const two_hotels: List<Str> = [
+  "Inn,P1,booked,2026-03-01,2026-03-03,2026-03-04,10",
+  "Inn,P2,booked,2026-03-02,2026-03-10,2026-03-11,10",
+  "Inn,P3,booked,2026-03-02,2026-03-17,2026-03-18,10",
+  "Inn,A,booked,2026-03-13,2026-03-24,2026-03-25,4",
+  "Abbey,A,booked,2026-03-23,2026-03-24,2026-03-25,2",
+]
+
+const last_easter: List<Str> = ["2025-04-18,Easter", "2025-04-19,Easter", "2025-04-20,Easter"]
+
+test "a holiday is warned of once, and before the hotels" with scenarios {
+  with_tool(() => {
+    stdout = """
+      As of Mon 2026-03-23
+      hotel  night           held  likely  range  usual  matches  outlook      holiday
+      Abbey  Tue 2026-03-24     2       -      -      -        0  no forecast
+      Inn    Tue 2026-03-24     4       4    4-4     10        3  WEAK
+
+      """
+
+    stderr = unlisted("Easter", "2025-04-20")
+      + "pace: Inn: the latest row is dated 2026-03-13, so the days since count as having no bookings\n"
+    expect run_on(two_hotels, "--nights 1 -o c.svg", last_easter)
+      == CommandResult { stdout, stderr }
+  })
+}
+
+test "holidays are warned of by date, and then by name in any case" with scenarios {
+  with_tool(() => {
+    rows: List<Str> = [
+      "2025-04-02,Art Week",
+      "2025-04-01,Gala",
+      "2025-04-01,expo",
+      "2025-04-01,GALA",
+      "2025-03-01,Fair",
+      "2026-04-05,FAIR",
+    ]
+
+    expect run_on([one_stay], "", rows).stderr
+      == unlisted("expo", "2025-04-01")
+        + unlisted("Gala", "2025-04-01")
+        + unlisted("Art Week", "2025-04-02")
+  })
+}
