@@ -91,6 +91,23 @@ pub fn invent(edit rng: Rng) -> Chain {
   }
 }
 
+// A list with gaps of about 400 days, in any order. Many of its nights are about 400 days before
+// the first coming night, or 320 before the last.
+pub fn patchy_holidays(edit rng: Rng, as_of: Int, nights: Int) -> List<(Int, Text)> {
+  var holidays = List<(Int, Text)>()
+  for _ in 0..rng.below(8) {
+    name = ["expo", "Fair", "FAIR", "Gala"][rng.below(4)]
+    var day = as_of + [-400, nights - 320, rng.below(1200) - 600][rng.below(3)] + rng.below(4) - 1
+    for _ in 0..1 + rng.below(3) {
+      holidays.push((day, name))
+      day += [0, 1, 399, 400, 401][rng.below(5)]
+    }
+  }
+
+  rng.shuffle(edit holidays)
+  holidays
+}
+
 pub fn Chain.reservations_file(self, edit rng: Rng) -> Text {
   var lines = @events.map(event => {
     stay = if event.rooms == 0 {
@@ -267,9 +284,28 @@ fn Chain.doubtful_matches(self, hotel: Str) -> List<Text> {
   found
 }
 
+// The warnings that a holiday may be due among the coming nights, yet isn't listed.
+pub fn Chain.unlisted_holidays(self) -> List<Text> {
+  var found = List<(Int, Text, Text)>()
+  for (day, name) in @holidays {
+    key = name.lower_ascii()
+    days = @holidays.filter(other => other.1.lower_ascii() == key).map(other => other.0)
+    if days.any(other => 1 <= other - day <= 400) { continue }
+    if found.any(other => other.0 == day and other.1 == key) { continue }
+    for night in @as_of + 1..=@as_of + @nights {
+      if 320 <= night - day <= 400 { found.push_unique((day, key, name)) }
+    }
+  }
+
+  found.sorted().map(((day, _, name)) => {
+    "pace: the holiday {name} isn't listed in the 400 days after {date(day)},"
+      + " so its next nights may be counted as ordinary"
+  })
+}
+
 // The lines on standard error.
 pub fn Chain.warnings(self) -> List<Text> {
-  hotels.flat_map(hotel => {
+  @unlisted_holidays() + hotels.flat_map(hotel => {
     (@early_end(hotel) + @doubtful_matches(hotel)).map(warning => "pace: {hotel}: {warning}")
   })
 }

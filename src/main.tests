@@ -461,3 +461,19 @@ test "holidays are warned of by date, and then by name in any case" with scenari
         + unlisted("Art Week", "2025-04-02")
   })
 }
+
+test "any list gets a warning for just the holidays that it may have left out" (seed: u64)
+    with scenarios {
+  with_tool(() => {
+    var rng = random.new(seed)
+    var chain = by_hand.invent(edit rng)
+    chain.nights = 1 + rng.below(if rng.chance(0.2) { 731 } else { 30 })
+    chain.holidays = by_hand.patchy_holidays(edit rng, chain.as_of, chain.nights)
+    scenarios.write_file("days", chain.holidays_file())
+
+    // The Inn's rows are all later, so it has no warnings of its own.
+    result = run_command("rooms days {chain.options()}")
+    expect result.exit_code == 0
+    expect result.stderr.lines().join("\n") == chain.unlisted_holidays().join("\n")
+  })
+}
