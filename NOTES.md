@@ -12,8 +12,6 @@
 - Should a hotel with a hole in its records get forecasts? It does, with a warning, since a quiet spell
   or a closure looks just like missing rows. If rows are missing, those forecasts are wrong. The warning
   is on standard error, and isn't in the table or the chart. A hole of 90 nights or fewer gets none.
-- Should it warn when the holiday list runs out? It doesn't, so this year's Easter, if it isn't listed, is
-  forecast as ordinary nights.
 - Which of one day's changes came last? The last in the file, since rows have no time. So an export that's
   sorted newest first gives the wrong one, with no warning.
 - Should a day-use booking, which departs on its day of arrival, be skipped? It's a bad row, and stops the run.
@@ -44,6 +42,10 @@
 - It warns if a match is among more than 90 nights in a row on which no stay began at its hotel. One
   stray old row causes that, and so does a closed season.
 - It warns if there's no `--as-of` and the file's latest row is more than a day in the future.
+- It warns of each listed night whose holiday has no listed night in the 400 days after it, if a coming
+  night is 320 to 400 days after it, both included. The name is spelled as in that night's first row.
+- Each warning is printed once: the future date's, then the holidays' by date and name, then each
+  hotel's. None changes a forecast or the exit code.
 - A night with two holidays is matched with both.
 - February 29 has the season of the 28th, so it doesn't count as one of a season's days.
 - The median of an even number of counts is the mean of the middle two, rounded down.

@@ -54,6 +54,9 @@ Missing rows look like nights that didn't sell, which can hide a weak night or i
 a hotel's rows stop early, or if its matches come from a long stretch with no new stays. Check the rows
 before you trust that hotel's forecasts.
 
+It also warns if a holiday was listed about a year before a coming night (320 to 400 days), and isn't
+listed again within 400 days. A one-off event gets that warning too, and a missing past year gets none.
+
 ## What's proved and what's tested
 
 Proved, of the rows once they have been read:

@@ -18,7 +18,7 @@ data Entry { date: Date, holiday: Name }
 Entry is csv.Csv
 
 // One row of the list.
-data Listing { day: DayNumber, name: Text, key: Text }
+pub data Listing { day: DayNumber, name: Text, key: Text }
 
 pub fn parse(text: Str) -> Calendar {
   Calendar.of(sheet.rows<Entry>(text).map(row => Listing {
@@ -83,6 +83,25 @@ pub fn Calendar.night(self, date: Date) -> Night {
 
   holidays = @by_day.get(date.day_number()) else return Night { date }
   Night { date, holidays }
+}
+
+// The listed nights from `first` to `last` whose holiday has no other in the `reach` days after
+// them. They're in order of date, and then of name.
+pub fn Calendar.lapses(self, first: Int, last: Int, reach: Size) -> List<Listing> {
+  var found = List<Listing>(), next_listed = Map<Text, Int>()
+  for day in reverse first..last + reach + 1 {
+    holidays = @by_day.get(day) else continue
+    for holiday in holidays {
+      comes_again = next_listed.get(holiday.key) is some(next) and next - day <= reach
+      if day <= last and not comes_again {
+        found.push(Listing { day, name: holiday.name, key: holiday.key })
+      }
+
+      next_listed[holiday.key] = day
+    }
+  }
+
+  found.sorted_by(listing => (listing.day, listing.key[..]))
 }
 
 // Such as "Easter, night 2". It's empty for an ordinary night.

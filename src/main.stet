@@ -106,6 +106,8 @@ fn run(options: Options) {
     warn(warning)
   }
 
+  for warning in warnings.of_calendar(calendar, plan) { warn(warning) }
+
   hotels = records.hotels.map(hotel => pace.of_hotel(hotel, calendar, plan))
   for at, hotel in records.hotels {
     for warning in warnings.of_hotel(hotel, hotels[at], plan.as_of) { warn(warning) }

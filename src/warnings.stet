@@ -1,13 +1,29 @@
-// Warns of holes in a hotel's records. The nights in a hole pass for nights that didn't sell.
+// Warns of holes in the files. The nights in a hole pass for nights that didn't sell, or that
+// weren't holidays.
 import time { Date, DayNumber }
+import ./holidays { Calendar }
 import ./ledger { Hotel }
-import ./pace { HotelPace }
+import ./pace { HotelPace, Plan }
 
 // A hotel that's open doesn't go more nights than this without a new guest.
 const max_quiet_nights = 90
 
+// A yearly holiday, even one that moves, comes again after this many days.
+const min_days_to_next = 320
+const max_days_to_next = 400
+
 // Nights in a row on which no stay began, including both ends.
 data Lull { first: DayNumber, last: DayNumber }
+
+// Warns of each holiday that may be due on a coming night, but isn't listed again.
+pub fn of_calendar(calendar: Calendar, plan: Plan) -> List<Text> {
+  first = plan.as_of.day_number() + 1 - max_days_to_next
+  last = plan.as_of.day_number() + plan.nights - min_days_to_next
+  calendar.lapses(first, last, max_days_to_next).map(listing => {
+    "the holiday {listing.name} isn't listed in the {max_days_to_next} days"
+      + " after {Date.from_day_number(listing.day)}, so its next nights may be counted as ordinary"
+  })
+}
 
 pub fn of_hotel(hotel: Hotel, compared: HotelPace, as_of: Date) -> List<Text> {
   var warnings = List<Text>()
