@@ -477,3 +477,21 @@ test "any list gets a warning for just the holidays that it may have left out" (
     expect result.stderr.lines().join("\n") == chain.unlisted_holidays().join("\n")
   })
 }
+
+test "the chart shows the warnings, under the title and under their own hotel" with scenarios {
+  with_tool(() => {
+    expect run_on(two_hotels, "--nights 1 -o c.svg", last_easter).exit_code == 0
+    svg = scenarios.read_file("c.svg") else panic("the chart was saved")
+    places = [
+      ">Booking pace as of",
+      "listed in the 400 days after 2025-04-20, so its next nights may be counted as ordinary<",
+      ">Abbey\n",
+      ">Inn\n",
+      ">Inn: the latest row is dated 2026-03-13, so the days since count as having no bookings<",
+      `class="night weak"`,
+    ].filter_map(words => svg.find_bytes(words))
+
+    expect places.size == 6 and places.is_sorted()
+    expect not svg.contains("pace: ")
+  })
+}
