@@ -3,10 +3,17 @@
 // A panel's place on the page, and its source.
 pub data Panel { x: Int, y: Int, width: Int, height: Int, source: Text }
 
-// `y` is the baseline of the hotel's heading.
-pub data Section { name: Text, headline: Text, y: Int, panels: List<Panel> }
+// A line of text, and where its baseline begins.
+pub data Line { x: Int, y: Int, text: Text }
 
-pub data Page { width: Int, height: Int, sections: List<Section> }
+// A warning's box, and the lines in it.
+pub data Banner { x: Int, y: Int, width: Int, height: Int, font_size: Int, lines: List<Line> }
+
+// `y` is the baseline of the hotel's heading.
+pub data Section { name: Text, headline: Text, y: Int, banners: List<Banner>, panels: List<Panel> }
+
+// `banners` are those before the first hotel.
+pub data Page { width: Int, height: Int, banners: List<Banner>, sections: List<Section> }
 
 pub data Point { x: F64, y: F64 }
 
@@ -31,14 +38,45 @@ pub fn page(svg: Str) -> Page {
   Page {
     width: whole(attribute(svg, "width")),
     height: whole(attribute(svg, "height")),
+    banners: banners(svg.cut_text(`<text class="hotel"`).0),
     sections: pieces(svg, `<text class="hotel"`).map(source => Section {
       name: between(source, ">", "\n"),
       headline: between(after(source, "<tspan"), ">", "<"),
       y: whole(attribute(source, "y")),
+      banners: banners(source),
       panels: pieces(source, `<g class="night `).map(each => panel(each)),
     }),
   }
 }
+
+fn banners(source: Str) -> List<Banner> {
+  pieces(source, `<g class="warning"`).map(group => {
+    box = between(group, "<rect", ">")
+    Banner {
+      x: whole(attribute(box, "x")),
+      y: whole(attribute(box, "y")),
+      width: whole(attribute(box, "width")),
+      height: whole(attribute(box, "height")),
+      font_size: whole(attribute(group, "font-size")),
+      lines: pieces(group.cut_text("</g>").0, "<text").map(line => Line {
+        x: whole(attribute(line, "x")),
+        y: whole(attribute(line, "y")),
+        text: unescaped(between(line, ">", "<")),
+      }),
+    }
+  })
+}
+
+fn unescaped(source: Str) -> Text {
+  source
+    .replace("&lt;", "<")
+    .replace("&gt;", ">")
+    .replace("&quot;", "\"")
+    .replace("&#39;", "'")
+    .replace("&amp;", "&")
+}
+
+pub fn Banner.text(self) -> Text { @lines.map(line => line.text).join("") }
 
 fn panel(source: Str) -> Panel {
   place = between(source, "translate(", ")").words().map(word => whole(word))
