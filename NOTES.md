@@ -10,8 +10,7 @@
 - Should a forecast stop at the hotel's size? The spec supplies none, so it doesn't.
 - Can a canceled reservation be reinstated? Only under a new id.
 - Should a hotel with a hole in its records get forecasts? It does, with a warning, since a quiet spell
-  or a closure looks just like missing rows. If rows are missing, those forecasts are wrong. The warning
-  is on standard error, and isn't in the table or the chart. A hole of 90 nights or fewer gets none.
+  or a closure looks just like missing rows. If rows are missing, those forecasts are wrong. A hole of 90 nights or fewer gets none.
 - Which of one day's changes came last? The last in the file, since rows have no time. So an export that's
   sorted newest first gives the wrong one, with no warning.
 - Should a day-use booking, which departs on its day of arrival, be skipped? It's a bad row, and stops the run.
@@ -24,6 +23,7 @@
 5. A night with too few matches gets no forecast, and every other night gets one.
 6. A night that has sold less never looks safer than it would have if it had sold more.
 7. A cancellation that names only part of a stay never silently removes all of it.
+8. Every warning that a run prints is on the chart that it saves, and the chart has no other.
 
 ## Other rules
 - Days left are counted to each night of a stay, and not to the stay's first night.
@@ -46,6 +46,8 @@
   night is 320 to 400 days after it, both included. The name is spelled as in that night's first row.
 - Each warning is printed once: the future date's, then the holidays' by date and name, then each
   hotel's. None changes a forecast or the exit code.
+- The chart has the warnings in the same words and order, each in a yellow box, and wrapped to fit. A
+  hotel's are under its heading, and the others are under the title and the legend.
 - A night with two holidays is matched with both.
 - February 29 has the season of the 28th, so it doesn't count as one of a season's days.
 - The median of an even number of counts is the mean of the middle two, rounded down.

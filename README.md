@@ -57,6 +57,8 @@ before you trust that hotel's forecasts.
 It also warns if a holiday was listed about a year before a coming night (320 to 400 days), and isn't
 listed again within 400 days. A one-off event gets that warning too, and a missing past year gets none.
 
+The warnings go to standard error, and are on the chart too.
+
 ## What's proved and what's tested
 
 Proved, of the rows once they have been read:

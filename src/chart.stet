@@ -1,8 +1,10 @@
 // Lays out the SVG: for each hotel, a calendar with a panel for each coming night.
 import markup
 import unicode
+import ./banners { Stack }
 import ./pace { HotelPace, Plan }
 import ./panel { Frame }
+import ./warnings { Warnings }
 import ./wording
 
 const style: Html = embed "chart_style.html"
@@ -42,15 +44,21 @@ fn Grid.frame(self, night_index: Int, top: Int) -> Frame {
   }
 }
 
-pub fn svg(hotels: [HotelPace], plan: Plan) -> Text {
+pub fn svg(hotels: [HotelPace], found: Warnings, plan: Plan) -> Text {
+  require found.by_hotel.size == hotels.size
+
   grid = Grid.of(plan)
   rows = (grid.skipped + plan.nights).ceil_div(grid.columns)
-  hotel_height = hotel_heading_height + rows * grid.row_height
-  height = header_height + hotels.size * hotel_height - gap + margin
-  sections = List.filled_by(hotels.size, at => {
-    section(hotels[at], grid, header_height + at * hotel_height, plan.horizon)
-  })
+  general = banners_at(header_height, found.general)
 
+  var parts: List<Html> = [general.markup], top = header_height + general.height
+  for at, hotel in hotels {
+    own = banners_at(top + hotel_heading_height, found.by_hotel[at])
+    parts.push(section(hotel, own, grid, top, plan.horizon))
+    top += hotel_heading_height + own.height + rows * grid.row_height
+  }
+
+  height = top - gap + margin
   page: Html = """
     <svg xmlns="http://www.w3.org/2000/svg" width="{page_width}" height="{height}" viewBox="0 0 {page_width} {height}">
     {style}
@@ -58,7 +66,7 @@ pub fn svg(hotels: [HotelPace], plan: Plan) -> Text {
     <text class="title" x="{margin}" y="44">Booking pace as of {wording.full_date(plan.as_of)}</text>
     <text class="lead" x="{margin}" y="70">Rooms held (up) against days left before the night (across)</text>
     {legend}
-    {sections}
+    {parts}
     </svg>
 
     """
@@ -66,19 +74,24 @@ pub fn svg(hotels: [HotelPace], plan: Plan) -> Text {
   page.xml()
 }
 
+fn banners_at(top: Int, lines: [LogLine]) -> Stack {
+  banners.draw(lines, margin, top, page_width - 2 * margin)
+}
+
 // A hotel's panels share one scale, so that its nights can be compared by eye.
-fn section(hotel: HotelPace, grid: Grid, top: Int, horizon: Size) -> Html {
+fn section(hotel: HotelPace, own: Stack, grid: Grid, top: Int, horizon: Size) -> Html {
   var max_rooms = 1
   for coming in hotel.nights { max_rooms = max(max_rooms, panel.peak(coming)) }
 
+  panels_top = top + hotel_heading_height + own.height
   panels = List.filled_by(hotel.nights.size, at => {
-    panel.draw(hotel.nights[at], grid.frame(at, top + hotel_heading_height), horizon, max_rooms)
+    panel.draw(hotel.nights[at], grid.frame(at, panels_top), horizon, max_rooms)
   })
 
   """
     <text class="hotel" x="{margin}" y="{top + 38}">{unicode.truncate(hotel.name, 100)}
     <tspan class="lead" dx="10">{headline(hotel)}</tspan></text>
-    {panels}
+    {own.markup}{panels}
     """
 }
 

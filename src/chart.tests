@@ -43,7 +43,7 @@ fn chain_chart(as_of: Str, nights: pace.Days) -> Page {
   plan = plan_for(as_of, nights, horizon: 40)
   calendar = holidays.parse(inn_holidays)
   hotels = ledger.parse(inn_ledger + rows).hotels.map(hotel => pace.of_hotel(hotel, calendar, plan))
-  read_chart.page(svg(hotels, plan))
+  read_chart.page(svg(hotels, Warnings.of([], [[], [], []]), plan))
 }
 
 fn are_apart(a: Panel, b: Panel) -> Bool {

@@ -12,7 +12,7 @@ import ./matching { SeasonDays }
 import ./pace { Days, Plan }
 import ./sheet { BadRow }
 import ./summary
-import ./warnings
+import ./warnings { Warnings }
 
 // Compares each coming night's bookings with past nights like it, and warns of those that will
 // sell poorly.
@@ -80,8 +80,6 @@ fn date_warning(as_of: Date?, last_day: Date, today_in_utc: Date) -> Text? {
   "the latest row is dated {last_day}, which is in the future; if that's a slip, mend it or give --as-of"
 }
 
-fn warn(message: Str) { io.print_error("pace: {system.unquoted_line(message)}") }
-
 fn keep_hotel(edit records: Ledger, name: Str) {
   records.hotels.retain(hotel => unicode.name_key(hotel.name) == unicode.name_key(name))
   if records.hotels.is_empty() { fail bad_argument("no hotel is called {name}") }
@@ -102,19 +100,21 @@ fn run(options: Options) {
   if options.hotel is some(name) { keep_hotel(edit records, name) }
 
   plan = options.plan(records.last_day)
-  if date_warning(options.as_of, records.last_day, time.date(Clock.now())) is some(warning) {
-    warn(warning)
-  }
-
-  for warning in warnings.of_calendar(calendar, plan) { warn(warning) }
-
   hotels = records.hotels.map(hotel => pace.of_hotel(hotel, calendar, plan))
-  for at, hotel in records.hotels {
-    for warning in warnings.of_hotel(hotel, hotels[at], plan.as_of) { warn(warning) }
+
+  var general = warnings.of_calendar(calendar, plan)
+  if date_warning(options.as_of, records.last_day, time.date(Clock.now())) is some(warning) {
+    general.insert(0, warning)
   }
+
+  found = Warnings.of(general, List.filled_by(hotels.size, at => {
+    warnings.of_hotel(records.hotels[at], hotels[at], plan.as_of)
+  }))
+
+  for warning in found.in_order() { io.print_error("pace: {warning}") }
 
   if options.out is some(out) {
-    io.save(out.path(), chart.svg(hotels, plan)) catch e {
+    io.save(out.path(), chart.svg(hotels, found, plan)) catch e {
       fail Failure { problem: :lost_output, message: "the chart wasn't saved: {e}" }
     }
   }

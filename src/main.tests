@@ -582,3 +582,7 @@ test "a warning can be read in full, however long or wide the name in it" with s
     expect_name_to_fit("A{part.repeat(400)}")
   })
 }
+
+test "a warning fits even if a name is one endless letter, or isn't allowed in SVG" with scenarios {
+  with_tool(() => expect_name_to_fit(each("\u{1100}", "\u{fffe}\u{ffff}").repeat(400)))
+}

@@ -1,5 +1,6 @@
 // Warns of holes in the files. The nights in a hole pass for nights that didn't sell, or that
 // weren't holidays.
+import system
 import time { Date, DayNumber }
 import ./holidays { Calendar }
 import ./ledger { Hotel }
@@ -14,6 +15,20 @@ const max_days_to_next = 400
 
 // Nights in a row on which no stay began, including both ends.
 data Lull { first: DayNumber, last: DayNumber }
+
+// All of a run's warnings, as they're both printed and drawn. `by_hotel` is in the hotels' order.
+pub data Warnings { general: List<LogLine>, by_hotel: List<List<LogLine>> }
+
+pub fn Warnings.of(general: [Text], by_hotel: [List<Text>]) -> Warnings {
+  Warnings { general: general.map(safe_line), by_hotel: by_hotel.map(own => own.map(safe_line)) }
+}
+
+// A name may have control characters, or one of the two others that SVG can't hold.
+fn safe_line(warning: Str) -> LogLine {
+  system.unquoted_line(warning.replace("\u{fffe}", "\u{fffd}").replace("\u{ffff}", "\u{fffd}"))
+}
+
+pub fn Warnings.in_order(self) -> List<LogLine> { @general + @by_hotel.flat_map(own => own) }
 
 // Warns of each holiday that may be due on a coming night, but isn't listed again.
 pub fn of_calendar(calendar: Calendar, plan: Plan) -> List<Text> {
