@@ -586,3 +586,42 @@ test "a warning can be read in full, however long or wide the name in it" with s
 test "a warning fits even if a name is one endless letter, or isn't allowed in SVG" with scenarios {
   with_tool(() => expect_name_to_fit(each("\u{1100}", "\u{fffe}\u{ffff}").repeat(400)))
 }
+
+test "a day-use booking holds no room, and doesn't begin the records" with scenarios {
+  with_tool(() => {
+    rows: List<Str> = [
+      "Inn,P1,booked,2026-03-01,2026-03-03,2026-03-04,10",
+      "Inn,P2,booked,2026-03-02,2026-03-10,2026-03-11,10",
+      "Inn,P3,booked,2026-03-02,2026-03-17,2026-03-18,10",
+      "Inn,OLD,booked,2025-03-01,2025-03-04,2025-03-04,1",
+      "Inn,A,booked,2026-03-05,2026-03-24,2026-03-24,4",
+      "Inn,A,changed,2026-03-06,2026-03-24,2026-03-25,4",
+      "Inn,B,booked,2026-03-05,2026-03-24,2026-03-25,5",
+      "Inn,B,changed,2026-03-20,2026-03-24,2026-03-24,5",
+      "Inn,C,booked,2026-03-23,2026-03-24,2026-03-24,7",
+    ]
+
+    // The last row sets the as-of day, and keeps the Inn's rows from stopping early.
+    stdout = """
+      As of Mon 2026-03-23
+      hotel  night           held  likely  range  usual  matches  outlook  holiday
+      Inn    Tue 2026-03-24     4       4    4-4     10        3  WEAK
+
+      """
+
+    expect run_on(rows, "--nights 1") == CommandResult { stdout }
+    expect run_on(["Inn,A,booked,2026-03-23,2026-03-25,2026-03-24,1"], "--nights 1")
+      == refusal(1, "rooms, line 2: departure: can't be before the arrival")
+  })
+}
+
+test "a day-use booking is canceled like any other" with scenarios {
+  with_tool(() => {
+    booked = "Inn,A,booked,2026-03-05,2026-03-24,2026-03-24,4"
+    whole = each(",,", "2026-03-24,2026-03-24,4")
+    expect run_on([booked, "Inn,A,canceled,2026-03-06,{whole}"], "").exit_code == 0
+    part = each(",,3", "2026-03-25,,", ",2026-03-23,")
+    expect run_on([booked, "Inn,A,canceled,2026-03-06,{part}"], "")
+      == refusal(1, "rooms, line 3: reservation A is canceled only in part; use a change")
+  })
+}
