@@ -41,12 +41,12 @@ fn some_day(edit rng: Rng, today: Int) -> Int {
   today + 12 - rng.below(45) - if rng.chance(0.3) { 355 } else { 0 }
 }
 
-// Some stays are entered after their arrival, and some are changed or canceled after it.
+// Some stays are for day use. Some are entered, changed or canceled after their arrival.
 fn story(edit rng: Rng, hotel: Str, id: Int, arrival: Int) -> List<Event> {
   var events = List<Event>(), day = arrival + 2 - rng.below(16)
   for at in 0..1 + rng.below(3) {
     first = arrival + rng.below(3)
-    departure = first + 1 + rng.below(6)
+    departure = first + rng.below(7)
     word = if at == 0 { "booked" } else { "changed" }
     events.push(Event { hotel, id, word, day, arrival: first, departure, rooms: 1 + rng.below(5) })
 
@@ -59,6 +59,13 @@ fn story(edit rng: Rng, hotel: Str, id: Int, arrival: Int) -> List<Event> {
   }
 
   events
+}
+
+// A booking for day use at one of the hotels, made at any time up to the as-of day.
+pub fn Chain.day_use_row(self, edit rng: Rng, id: Str) -> Text {
+  booked = date(min(some_day(edit rng, @as_of), @as_of))
+  day = date(some_day(edit rng, @as_of) - rng.below(2) * rng.below(400))
+  "{hotels[rng.below(2)]},{id},booked,{booked},{day},{day},{1 + rng.below(50)}"
 }
 
 // The days run from before the new year until after the leap day of 2024.

@@ -625,3 +625,23 @@ test "a day-use booking is canceled like any other" with scenarios {
       == refusal(1, "rooms, line 3: reservation A is canceled only in part; use a change")
   })
 }
+
+// The table, and what's drawn in each panel. A new row may end a warning, which moves the panels.
+fn nights_from(file: Str, options: Str) -> (Text, List<Text>) {
+  scenarios.write_file("rooms", file)
+  panels = read_chart.page(chart_with(options)).sections.flat_map(section => section.panels)
+  (run_command("rooms days {options}").stdout, panels.map(panel => panel.drawing()))
+}
+
+test "day-use bookings change no count, match or forecast" (seed: u64) with scenarios {
+  with_tool(() => {
+    var rng = random.new(seed)
+    chain = by_hand.invent(edit rng)
+    scenarios.write_file("days", chain.holidays_file())
+
+    file = chain.reservations_file(edit rng)
+    var more = ""
+    for at in 0..5 { more.add("\n{chain.day_use_row(edit rng, "D{at}")}") }
+    expect nights_from(file + more, chain.options()) == nights_from(file, chain.options())
+  })
+}

@@ -92,6 +92,7 @@ fn panel(source: Str) -> Panel {
 
 pub fn Panel.outlook(self) -> Text { @source.cut('"').0 }
 pub fn Panel.tooltip(self) -> Text { between(@source, "<title>", "</title>") }
+pub fn Panel.drawing(self) -> Text { between(@source, ">", "</g>") }
 pub fn Panel.has(self, class: Str) -> Bool { @source.contains("class=\"{class}\"") }
 fn Panel.element(self, class: Str) -> Text { after(@source, "class=\"{class}\"") }
 pub fn Panel.text(self, class: Str) -> Text { between(@element(class), ">", "<") }
