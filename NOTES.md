@@ -13,7 +13,6 @@
   or a closure looks just like missing rows. If rows are missing, those forecasts are wrong. A hole of 90 nights or fewer gets none.
 - Which of one day's changes came last? The last in the file, since rows have no time. So an export that's
   sorted newest first gives the wrong one, with no warning.
-- Should a day-use booking, which departs on its day of arrival, be skipped? It's a bad row, and stops the run.
 
 ## Rules that must always hold
 1. A curve counts exactly the rooms held on that day, including those changed or canceled later.
@@ -24,6 +23,7 @@
 6. A night that has sold less never looks safer than it would have if it had sold more.
 7. A cancellation that names only part of a stay never silently removes all of it.
 8. Every warning that a run prints is on the chart that it saves, and the chart has no other.
+9. Adding a day-use booking, dated by the as-of day, to a hotel's rows changes no count, match or forecast.
 
 ## Other rules
 - Days left are counted to each night of a stay, and not to the stay's first night.
@@ -34,6 +34,9 @@
 - A cancellation is compared with the stay that it ends, which is the last change, or else the booking.
   It's partial, and so a bad row, if its rooms are at least 1 and fewer than that stay's, or its arrival
   is later, or its departure is earlier. An empty cell says nothing. Any other cancellation ends the stay.
+- A day-use booking or change, which departs on its day of arrival, holds no room on any night while it
+  stands. It doesn't begin a hotel's records, and isn't a stay that began. Otherwise it's like any row: it
+  needs its rooms, can't be canceled in part, and its date counts. An earlier departure is a bad row.
 - A hotel's records begin on the first night that ended with a room held, or at `--history-from` if
   that's later. Use it if an export's first nights are incomplete. From then on, an empty night is a
   real match with no rooms.

@@ -24,6 +24,7 @@ read, and 3 if output was lost.
 The reservations have a row for each booking, change and cancellation. A change gives the whole new stay,
 and a cancellation ends all of it. A cancellation that names only some of the rooms or nights is a bad
 row, so use a change for that. If a reservation changes twice in a day, list the later change last.
+A stay that departs on its day of arrival is for day use, and holds no room on any night.
 
     hotel,reservation,event,date,arrival,departure,rooms
     Harbor Inn,R1,booked,2026-01-05,2026-04-03,2026-04-05,2
@@ -79,6 +80,7 @@ Proved, of one hotel's reservations and the holidays:
   are as described above, from that night's own rooms, days left and matches. No forecast is below 0.
 - If the nights that are over sold the same, a night with fewer rooms held never gets a higher forecast
   or a better outlook, and doesn't lose its forecast.
+- Adding a day-use reservation changes no count, match or forecast, as seen from the same as-of day.
 - No count on the chart is larger than its panel's scale.
 
 Those proofs are about the rows as they're given. They can't tell that a row is missing or misdated.

@@ -34,7 +34,9 @@ spec fn Cancellation.takes_in(self, night: Int, rooms: Int) -> Bool {
 }
 
 fn Cancellation.is_partial(self, stay: Stay) -> Bool {
-  claim result == any night in stay.arrival..stay.departure { not @takes_in(night, stay.rooms) }
+  claim if stay.arrival < stay.departure {
+    result == any night in stay.arrival..stay.departure { not @takes_in(night, stay.rooms) }
+  }
 
   prove if @takes_in(stay.arrival, stay.rooms) and @takes_in(stay.departure - 1, stay.rooms) {
     every night in stay.arrival..stay.departure { @takes_in(night, stay.rooms) }
@@ -158,8 +160,8 @@ fn Entry.stay(self, line: Int) -> Stay {
   rooms = Rooms.of(count) else fail BadRow { line, message: "rooms: must be from 1 to 1,000,000" }
   arrival = first.day_number()
   departure = end.day_number()
-  if departure <= arrival {
-    fail BadRow { line, message: "departure: must be after the arrival" }
+  if departure < arrival {
+    fail BadRow { line, message: "departure: can't be before the arrival" }
   }
 
   Stay { arrival, departure, rooms }

@@ -94,8 +94,9 @@ test "a bad row is refused, with its line" {
   expect mistake_in(["Inn,1,held,2026-03-05,,,"]) == "2: event: must be booked, changed or canceled"
   expect mistake_in(["Inn,1,booked,2026-03-05,2026-03-10,,1"])
     == "2: a booking or a change needs its arrival, departure and rooms"
-  expect mistake_in(["Inn,1,booked,2026-03-05,2026-03-10,2026-03-10,1"])
-    == "2: departure: must be after the arrival"
+  expect mistake_in(["Inn,1,booked,2026-03-05,2026-03-10,2026-03-09,1"])
+    == "2: departure: can't be before the arrival"
+  expect mistake_in(["Inn,1,booked,2026-03-05,2026-03-10,2026-03-10,1"]) == "none"
   expect mistake_in(["Inn,1,booked,2026-03-05,2026-03-10,2026-03-11,0"])
     == "2: rooms: must be from 1 to 1,000,000"
   expect mistake_in(["Inn,1,booked,2026-03-05,2026-03-10,2026-03-11,1000000"]) == "none"

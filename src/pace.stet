@@ -274,3 +274,43 @@ spec fn looks_no_safer(worse: Forecast?, better: Forecast?) -> Bool {
     else => false
   }
 }
+
+// `fuller` is `hotel` with one more reservation, at any place in its list, that's only for day use.
+pub proof fn day_use_changes_nothing(
+  hotel: Hotel,
+  fuller: Hotel,
+  place: Size,
+  calendar: Calendar,
+  plan: Plan,
+  at: Size,
+) {
+  require place < fuller.reservations.size, at < plan.nights
+  require hotel.reservations == fuller.reservations[..place] + fuller.reservations[place + 1..]
+  require every version in fuller.reservations[place].versions {
+    version.stay.arrival == version.stay.departure
+  }
+
+  claim if of_hotel(hotel, calendar, plan) returns before
+      and of_hotel(fuller, calendar, plan) returns after {
+    before.nights[at] == after.nights[at]
+  }
+
+  prove every night: Int {
+    every day: Int {
+      hotel_held(hotel, night, day) == hotel_held(fuller, night, day)
+    }
+  } by {
+    prove held(fuller.reservations[place], night, day) == 0
+    prove fuller.reservations
+      == fuller.reservations[..place]
+        + [fuller.reservations[place]]
+        + fuller.reservations[place + 1..]
+  }
+
+  if of_hotel(hotel, calendar, plan) returns before
+      and of_hotel(fuller, calendar, plan) returns after {
+    same_past_gives_same_matches(hotel, fuller, calendar, plan, before.nights[at], after.nights[at])
+    prove before.nights[at].so_far == after.nights[at].so_far
+    prove before.nights[at].forecast == after.nights[at].forecast
+  }
+}

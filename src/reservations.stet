@@ -4,8 +4,8 @@ import time { DayNumber }
 // The upper limit only keeps totals far from overflow.
 pub type Rooms = Int where 1 <= it <= 1_000_000
 
-// The nights from `arrival` up to, but not including, `departure`.
-pub data Stay { arrival: DayNumber, departure: DayNumber, rooms: Rooms } where arrival < departure
+// The nights from `arrival` up to, but not including, `departure`. A day-use stay has none.
+pub data Stay { arrival: DayNumber, departure: DayNumber, rooms: Rooms } where arrival <= departure
 
 // The stay as it was booked, or as a change left it, from the day `since` until the next version.
 pub data Version { since: DayNumber, stay: Stay }
