@@ -1,18 +1,7 @@
 # Notes
 
 ## Open questions
-- How few matches are too few? Fewer than three, since a holiday gives only one a year.
-- What is a season? The 21 days on either side of the night's date, in any year.
-- Does a no-show count? A night's final count is what was held at the end of its own day, so a
-  reservation that is canceled the next morning still counts.
-- Is each night of a long holiday "the same holiday"? Dates in a row that share a name are matched
-  night by night, the second with earlier second nights. So list the same span in each year.
-- Should a forecast stop at the hotel's size? The spec supplies none, so it doesn't.
-- Can a canceled reservation be reinstated? Only under a new id.
-- Should a hotel with a hole in its records get forecasts? It does, with a warning, since a quiet spell
-  or a closure looks just like missing rows. If rows are missing, those forecasts are wrong. A hole of 90 nights or fewer gets none.
-- Which of one day's changes came last? The last in the file, since rows have no time. So an export that's
-  sorted newest first gives the wrong one, with no warning.
+- May a day-use row give 0 rooms, or leave them empty? It's a bad row, as any such booking is.
 
 ## Rules that must always hold
 1. A curve counts exactly the rooms held on that day, including those changed or canceled later.
@@ -26,6 +15,13 @@
 9. Adding a day-use booking, dated by the as-of day, to a hotel's rows changes no count, match or forecast.
 
 ## Other rules
+- A forecast needs three matches, and a season is the 21 days on either side of the night's date, in any
+  year, unless the options say otherwise.
+- A no-show counts. A night's final count is what was held at the end of its own day, even if a
+  reservation is canceled the next morning.
+- A forecast doesn't stop at a hotel's size, for now.
+- A canceled reservation can be reinstated only under a new id.
+- Dates in a row that share a holiday's name are matched night by night, the second with earlier second nights.
 - Days left are counted to each night of a stay, and not to the stay's first night.
 - Rows may come in any order. Within a day, the booking comes first, then the changes in the file's
   order, and then the cancellation. Only the state at the end of the day counts.
@@ -43,7 +39,8 @@
 - The night of the as-of day is over, and the coming nights begin on the next day.
 - It warns of each hotel whose latest row is before the as-of day.
 - It warns if a match is among more than 90 nights in a row on which no stay began at its hotel. One
-  stray old row causes that, and so does a closed season.
+  stray old row causes that, and so does a closed season. A hotel with a hole in its records keeps its
+  forecasts, and a hole of 90 nights or fewer gets no warning.
 - It warns if there's no `--as-of` and the file's latest row is more than a day in the future.
 - It warns of each listed night whose holiday has no listed night in the 400 days after it, if a coming
   night is 320 to 400 days after it, both included. The name is spelled as in that night's first row.

@@ -23,13 +23,17 @@ read, and 3 if output was lost.
 
 The reservations have a row for each booking, change and cancellation. A change gives the whole new stay,
 and a cancellation ends all of it. A cancellation that names only some of the rooms or nights is a bad
-row, so use a change for that. If a reservation changes twice in a day, list the later change last.
-A stay that departs on its day of arrival is for day use, and holds no room on any night.
+row, so use a change for that. A stay that departs on its day of arrival is for day use, and holds no room
+on any night.
 
     hotel,reservation,event,date,arrival,departure,rooms
     Harbor Inn,R1,booked,2026-01-05,2026-04-03,2026-04-05,2
     Harbor Inn,R1,changed,2026-02-11,2026-04-03,2026-04-06,1
     Harbor Inn,R1,canceled,2026-03-20,,,
+
+If a reservation changes twice in a day, list the later change last. In an export that's sorted newest
+first, the earlier change wins, with no warning. The counts are then wrong, and a later cancellation is
+compared with the wrong stay.
 
 The holidays have a row for each night. List the past years too, under the same name, since a night
 that isn't listed is ordinary. Fixed holidays, fairs and closures can go in the same list.
@@ -39,6 +43,10 @@ that isn't listed is ordinary. Fixed holidays, fairs and closures can go in the 
     2025-04-19,Easter
     2026-04-03,Easter
     2026-04-04,Easter
+
+A long holiday is matched night by night, so list the same span in each year. If one year starts a night
+earlier, each of its nights is paired with the wrong one, such as a Thursday with Good Fridays. That can
+give a false WEAK or hide a real one, with no warning. A night that only some years have gets fewer matches.
 
 ## What it shows
 
@@ -89,11 +97,13 @@ Only tested:
 - Reading CSV, dates and options, accepting every valid row, and ignoring the case of names.
 - The steps that join the proved parts: collecting the reservations into hotels, `--hotel`, and the default
   as-of day.
+- Refusing a partial cancellation of a day-use stay, which has no nights for the proof to speak of.
 - The table, the warnings, the exit codes, and the rest of the chart: its layout, and which count goes where.
+- That the chart has just the warnings that are printed, and that they fit, going by their letters' usual widths.
 - That comparing the nights doesn't take far longer than reading the rows.
 
-To cover those, tests run the whole command on invented chains. They compare the table, the hotels'
-warnings, and the chart as read by its own axes, with a slow version that shares no code with the program
+To cover those, tests run the whole command on invented chains. They compare the table, the hotels' and
+holidays' warnings, and the chart as read by its own axes, with a slow version that shares no code with the program
 (src/by_hand.tests).
 
 Checked at run time: that sums don't overflow and indexes are in range. The proofs are about runs that
