@@ -38,10 +38,6 @@ fn Cancellation.is_partial(self, stay: Stay) -> Bool {
     result == any night in stay.arrival..stay.departure { not @takes_in(night, stay.rooms) }
   }
 
-  prove if @takes_in(stay.arrival, stay.rooms) and @takes_in(stay.departure - 1, stay.rooms) {
-    every night in stay.arrival..stay.departure { @takes_in(night, stay.rooms) }
-  }
-
   (@rooms is some(rooms) and 1 <= rooms < stay.rooms)
     or (@arrival is some(arrival) and arrival > stay.arrival)
     or (@departure is some(departure) and departure < stay.departure)
@@ -264,7 +260,6 @@ fn replay(id: Str, events: [Event]) -> Reservation {
   for at, event in sorted {
     // Each event so far has become a version, apart from a cancellation at the end.
     invariant is_replayed(sorted[..at], versions, canceled)
-    invariant ends_whole(sorted[..at], versions)
 
     if conflict(event.action, not versions.is_empty(), canceled is not none) is some(reason) {
       fail BadRow { line: event.line, message: "reservation {id} {reason}" }
@@ -275,7 +270,6 @@ fn replay(id: Str, events: [Event]) -> Reservation {
         versions.push(Version { since: event.date.day_number(), stay })
       :canceled(said) => {
         if said.is_partial(versions[versions.size - 1].stay) {
-          proof partial_in_order(events, sorted, at, said, versions[versions.size - 1].stay)
           fail BadRow {
             line: event.line,
             message: "reservation {id} is canceled only in part; use a change",

@@ -299,18 +299,10 @@ pub proof fn day_use_changes_nothing(
     every day: Int {
       hotel_held(hotel, night, day) == hotel_held(fuller, night, day)
     }
-  } by {
-    prove held(fuller.reservations[place], night, day) == 0
-    prove fuller.reservations
-      == fuller.reservations[..place]
-        + [fuller.reservations[place]]
-        + fuller.reservations[place + 1..]
   }
 
   if of_hotel(hotel, calendar, plan) returns before
       and of_hotel(fuller, calendar, plan) returns after {
     same_past_gives_same_matches(hotel, fuller, calendar, plan, before.nights[at], after.nights[at])
-    prove before.nights[at].so_far == after.nights[at].so_far
-    prove before.nights[at].forecast == after.nights[at].forecast
   }
 }

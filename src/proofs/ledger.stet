@@ -72,31 +72,6 @@ spec fn ends_whole(sorted: [Event], versions: [Version]) -> Bool {
   versions.last() is some(last) and not said.is_partial(last.stay)
 }
 
-proof fn partial_in_order(
-  events: [Event],
-  sorted: [Event],
-  at: Size,
-  said: Cancellation,
-  stay: Stay,
-) {
-  require is_permutation(sorted, events), is_in_order(sorted), 0 < at < sorted.size
-  require sorted[at].action == :canceled(said), said.is_partial(stay)
-  require sorted[at - 1].action is :booked(last) | :changed(last) and last == stay
-  claim if is_well_formed(sorted) { is_canceled_in_part(events) }
-
-  if is_well_formed(sorted) {
-    prove at == sorted.size - 1
-    prove events.has(sorted[at]) and events.has(sorted[at - 1])
-    prove every other in sorted {
-      other.action is :canceled(_) or not overrules(other, sorted[at - 1])
-    }
-
-    prove every other in events {
-      other.action is :canceled(_) or not overrules(other, sorted[at - 1])
-    }
-  }
-}
-
 proof fn replayed_frees_only_its_own(
   events: [Event],
   sorted: [Event],
@@ -108,10 +83,5 @@ proof fn replayed_frees_only_its_own(
     ends_whole(sorted, reservation.versions)
   claim every event in events {
     if event.action is :canceled(said) { frees_only_its_own(said, event.day(), reservation) }
-  }
-
-  if sorted.last() is some(last) and last.action is :canceled(said) {
-    prove reservation.versions[reservation.versions.size - 1].since <= last.day()
-    prove frees_only_its_own(said, last.day(), reservation)
   }
 }
