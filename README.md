@@ -88,7 +88,8 @@ Proved, of one hotel's reservations and the holidays:
   are as described above, from that night's own rooms, days left and matches. No forecast is below 0.
 - If the nights that are over sold the same, a night with fewer rooms held never gets a higher forecast
   or a better outlook, and doesn't lose its forecast.
-- Adding a day-use reservation changes no count, match or forecast, as seen from the same as-of day.
+- Adding a reservation that's only ever for day use changes no count, match or forecast, as seen from the
+  same as-of day.
 - No count on the chart is larger than its panel's scale.
 
 Those proofs are about the rows as they're given. They can't tell that a row is missing or misdated.
@@ -103,8 +104,8 @@ Only tested:
 - That comparing the nights doesn't take far longer than reading the rows.
 
 To cover those, tests run the whole command on invented chains. They compare the table, the hotels' and
-holidays' warnings, and the chart as read by its own axes, with a slow version that shares no code with the program
-(src/by_hand.tests).
+holidays' warnings, and the chart as read by its own axes, with a slow version that shares no code
+with the program (src/by_hand.tests).
 
 Checked at run time: that sums don't overflow and indexes are in range. The proofs are about runs that
 finish, and don't rule out a stop at one of those checks.
