@@ -6,10 +6,14 @@ import time { Date }
 // A cancellation has no rooms.
 data Event { hotel: Text, id: Int, word: Text, day: Int, arrival: Int, departure: Int, rooms: Int }
 
-// Each reservation's events are in the order in which they happened.
+data SizeRow { hotel: Text, from: Int, rooms: Int }
+
+// Each reservation's events are in the order in which they happened. Not every chain has a rooms
+// list.
 pub data Chain {
   events: List<Event>,
   holidays: List<(Int, Text)>,
+  sizes: List<SizeRow>?,
   as_of: Int,
   nights: Int,
   days: Int,
@@ -25,6 +29,7 @@ pub data Figures { likely: Int, low: Int, high: Int, usual: Int, outlook: Text }
 pub data Worked {
   hotel: Text,
   date: Date,
+  size: Int?,
   days_left: Int,
   so_far: List<Int>,
   matches: List<(Date, List<Int>)>,
@@ -95,7 +100,23 @@ pub fn invent(edit rng: Rng) -> Chain {
     season: [0, 7, 20, 21, 21, 30][rng.below(6)],
     min_matches: 1 + rng.below(4),
     margin: rng.below(60),
+    sizes: if rng.chance(0.6) { some_sizes(edit rng, as_of) } else { none },
   }
+}
+
+// The sizes are about what these hotels sell, and several are just three quarters of another.
+fn some_sizes(edit rng: Rng, as_of: Int) -> List<SizeRow> {
+  var rows = List<SizeRow>()
+  for hotel in hotels {
+    for _ in 0..rng.below(8) {
+      from = if rng.chance(0.3) { as_of + rng.below(6) } else { some_day(edit rng, as_of) }
+      if rows.any(row => row.hotel == hotel and row.from == from) { continue }
+      rows.push(SizeRow { hotel, from, rooms: [0, 0, 2, 3, 4, 6, 8, 9, 12, 13, 40][rng.below(11)] })
+    }
+  }
+
+  rng.shuffle(edit rows)
+  rows
 }
 
 // A list with gaps of about 400 days, in any order. Many of its nights are about 400 days before
@@ -134,10 +155,23 @@ pub fn Chain.holidays_file(self) -> Text {
   "date,holiday\n" + @holidays.map(((day, name)) => "{date(day)},{name}").join("\n")
 }
 
+pub fn Chain.sizes_file(self) -> Text {
+  lines = (@sizes else []).map(row => "{row.hotel},{date(row.from)},{row.rooms}")
+  "hotel,from,rooms\n" + lines.join("\n")
+}
+
+// The rooms list is expected in a file called sizes.
 pub fn Chain.options(self) -> Text {
+  rooms = if @sizes is none { "" } else { " --rooms sizes" }
   history = if @history_from is some(day) { " --history-from {date(day)}" } else { "" }
   "--as-of {date(@as_of)} --nights {@nights} --days {@days} --season {@season}"
-    + " --min-matches {@min_matches} --margin {@margin}{history}"
+    + " --min-matches {@min_matches} --margin {@margin}{history}{rooms}"
+}
+
+fn Chain.size_on(self, hotel: Str, night: Int) -> Int? {
+  (try @sizes)
+    .filter(row => row.hotel == hotel and row.from <= night)
+    .max_by(row => row.from)?.rooms
 }
 
 // The rooms of each reservation. Each event writes over what its reservation held before.
@@ -229,6 +263,7 @@ pub fn Chain.work_out(self, hotel: Str) -> List<Worked> {
     Worked {
       hotel,
       date: date(night),
+      size: @size_on(hotel, night),
       days_left,
       figures: @figures(so_far[0], days_left, matches.map(past => past.1)),
       so_far,
@@ -243,13 +278,16 @@ pub fn weekday(night: Date) -> Text {
 }
 
 // The night's line in the table, with single spaces.
-pub fn Worked.line(self) -> Text {
-  rest = match @figures {
-    some(made) => "{made.likely} {made.low}-{made.high} {made.usual} {@matches.size} {made.outlook}"
-    none => "- - - {@matches.size} no forecast"
+pub fn Chain.line(self, night: Worked) -> Text {
+  size = night.size.map(rooms => "{rooms}") else "-"
+  sized = if @sizes is none { "" } else { " {size}" }
+  rest = match night.figures {
+    some(made) =>
+      "{made.likely} {made.low}-{made.high} {made.usual}{sized} {night.matches.size} {made.outlook}"
+    none => "- - -{sized} {night.matches.size} no forecast"
   }
 
-  "{@hotel} {weekday(@date)} {@date} {@so_far[0]} {rest} {@holiday}".trim()
+  "{night.hotel} {weekday(night.date)} {night.date} {night.so_far[0]} {rest} {night.holiday}".trim()
 }
 
 // The warning that the hotel's rows stop before the as-of day, if they do.

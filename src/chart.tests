@@ -3,6 +3,7 @@ import ./forecasts { Policy }
 import ./holidays
 import ./ledger
 import ./read_chart { Page, Panel }
+import ./sizes { Sizes }
 
 fn plan_for(as_of: Str, nights: pace.Days, horizon: pace.Days) -> Plan {
   policy = Policy { min_matches: 3, margin: 15 }
@@ -42,7 +43,8 @@ fn chain_chart(as_of: Str, nights: pace.Days) -> Page {
 
   plan = plan_for(as_of, nights, horizon: 40)
   calendar = holidays.parse(inn_holidays)
-  hotels = ledger.parse(inn_ledger + rows).hotels.map(hotel => pace.of_hotel(hotel, calendar, plan))
+  hotels = ledger.parse(inn_ledger + rows).hotels
+    .map(hotel => pace.of_hotel(hotel, Sizes {}, calendar, plan))
   read_chart.page(svg(hotels, Warnings.of([], [[], [], []]), plan))
 }
 

@@ -11,6 +11,7 @@ import ./ledger { Ledger }
 import ./matching { SeasonDays }
 import ./pace { Days, Plan }
 import ./sheet { BadRow }
+import ./sizes { RoomsList }
 import ./summary
 import ./warnings { Warnings }
 
@@ -19,6 +20,7 @@ import ./warnings { Warnings }
 data Options {
   reservations: cli.File,       // CSV of hotel, reservation, event, date, arrival, departure, rooms
   holidays: cli.File,           // CSV of date, holiday
+  rooms: cli.File?,             // CSV of hotel, from, rooms
   out: cli.File?,               // save the chart here, as SVG
   hotel: Text?,                 // show only this hotel
   as_of: Date?,                 // look from the end of this day, and not the latest row's
@@ -70,6 +72,7 @@ fn Options.plan(self, last_day: Date) -> Plan {
     history_from: @history_from,
     season_days: @season,
     policy: Policy { min_matches: @min_matches, margin: @margin },
+    shows_sizes: @rooms is not none,
   }
 }
 
@@ -86,7 +89,8 @@ fn keep_hotel(edit records: Ledger, name: Str) {
 }
 
 fn check_not_an_input(out: cli.File, options: Options) {
-  for input in [options.reservations, options.holidays] {
+  for given in [some(options.reservations), some(options.holidays), options.rooms] {
+    input = given else continue
     is_input = io.is_same_file(out.path(), input.path()) catch e { fail bad_argument("{e}") }
     if is_input { fail bad_argument("--out is one of the inputs") }
   }
@@ -97,10 +101,13 @@ fn run(options: Options) {
 
   var records = load(options.reservations, ledger.parse)
   calendar = load(options.holidays, holidays.parse)
+  rooms_list = if options.rooms is some(file) { load(file, sizes.parse) } else { RoomsList.empty() }
   if options.hotel is some(name) { keep_hotel(edit records, name) }
 
   plan = options.plan(records.last_day)
-  hotels = records.hotels.map(hotel => pace.of_hotel(hotel, calendar, plan))
+  hotels = records.hotels.map(hotel => {
+    pace.of_hotel(hotel, rooms_list.sizes_of(hotel.name), calendar, plan)
+  })
 
   var general = warnings.of_calendar(calendar, plan)
   if date_warning(options.as_of, records.last_day, time.date(Clock.now())) is some(warning) {

@@ -229,6 +229,7 @@ fn install_chain(seed: u64) -> Chain {
   chain = by_hand.invent(edit rng)
   scenarios.write_file("rooms", chain.reservations_file(edit rng))
   scenarios.write_file("days", chain.holidays_file())
+  scenarios.write_file("sizes", chain.sizes_file())
   chain
 }
 
@@ -238,7 +239,7 @@ test "the table agrees with one that's worked out by hand" (seed: u64) with scen
     result = run_command("rooms days {chain.options()}")
     expect result.exit_code == 0
     expect result.stdout.lines()[2..].map(line => line.words().list().join(" "))
-      == by_hand.hotels.flat_map(hotel => chain.work_out(hotel)).map(night => night.line())
+      == by_hand.hotels.flat_map(hotel => chain.work_out(hotel)).map(night => chain.line(night))
   })
 }
 
@@ -467,6 +468,7 @@ test "any list gets a warning for just the holidays that it may have left out" (
   with_tool(() => {
     var rng = random.new(seed)
     var chain = by_hand.invent(edit rng)
+    chain.sizes = none
     chain.nights = 1 + rng.below(if rng.chance(0.2) { 731 } else { 30 })
     chain.holidays = by_hand.patchy_holidays(edit rng, chain.as_of, chain.nights)
     scenarios.write_file("days", chain.holidays_file())
@@ -638,10 +640,40 @@ test "day-use bookings change no count, match or forecast" (seed: u64) with scen
     var rng = random.new(seed)
     chain = by_hand.invent(edit rng)
     scenarios.write_file("days", chain.holidays_file())
+    scenarios.write_file("sizes", chain.sizes_file())
 
     file = chain.reservations_file(edit rng)
     var more = ""
     for at in 0..5 { more.add("\n{chain.day_use_row(edit rng, "D{at}")}") }
     expect nights_from(file + more, chain.options()) == nights_from(file, chain.options())
+  })
+}
+
+// As `run_on`, with a rooms list too.
+fn run_sized(
+  rows: [Str],
+  size_rows: [Str],
+  options: Str,
+  holiday_rows: [Str] = [],
+) -> CommandResult {
+  scenarios.write_file("sizes", "hotel,from,rooms\n{size_rows.join("\n")}")
+  run_on(rows, "--rooms sizes {options}", holiday_rows)
+}
+
+test "a rooms list fails as the other files do" with scenarios {
+  with_tool(() => {
+    expect run_command("rooms days --rooms x") == refusal(2, "\"x\": no such file or folder")
+    expect run_command("rooms days --rooms days")
+      == refusal(1, "days, line 1: the header has no column called hotel")
+    expect run_sized([one_stay], ["Inn,2026-01-01,20", "INN,2026-01-01,20"], "")
+      == refusal(1, "sizes, line 3: INN already has a row for 2026-01-01")
+  })
+}
+
+test "the chart never replaces the rooms list" with scenarios {
+  with_tool(() => {
+    expect run_sized([one_stay], ["Inn,2026-01-01,20"], "-o {each("sizes", "./sizes")}")
+      == refusal(2, "--out is one of the inputs")
+    expect scenarios.read_file("sizes") == "hotel,from,rooms\nInn,2026-01-01,20"
   })
 }

@@ -6,6 +6,7 @@ import ./holidays { Calendar, Night }
 import ./ledger { Hotel }
 import ./matching { SeasonDays, are_alike, resembles }
 import ./reservations { held }
+import ./sizes { RoomsForSale, Sizes }
 
 part proofs/pace
 
@@ -13,6 +14,7 @@ part proofs/pace
 pub type Days = Int where 1 <= it <= 731
 
 // Everything is seen from the end of the day `as_of`. The curves begin `horizon` days out.
+// The table and the chart only have a place for sizes if there's a rooms list.
 pub data Plan {
   as_of: Date,
   nights: Days,
@@ -20,6 +22,7 @@ pub data Plan {
   history_from: Date?,
   season_days: SeasonDays,
   policy: Policy,
+  shows_sizes: Bool = false,
 } where nights <= horizon, as_of.plus_days(nights) is not none
 
 pub data PastNight { night: Night, curve: Curve }
@@ -28,6 +31,7 @@ pub data PastNight { night: Night, curve: Curve }
 // A past night may match a hundred coming ones, so they share it.
 pub data ComingNight {
   night: Night,
+  size: RoomsForSale? = none,
   days_left: Days,
   so_far: List<Int>,
   matches: List<Frozen<PastNight>>,
@@ -42,7 +46,7 @@ spec fn hotel_held(hotel: Hotel, night: Int, day: Int) -> Int {
   hotel.reservations.sum(each => held(each, night, day))
 }
 
-pub fn of_hotel(hotel: Hotel, calendar: Calendar, plan: Plan) -> HotelPace {
+pub fn of_hotel(hotel: Hotel, sizes: Sizes, calendar: Calendar, plan: Plan) -> HotelPace {
   claim result.nights.size == plan.nights
   claim every at, coming in result.nights {
     coming.days_left == at + 1
@@ -79,7 +83,10 @@ pub fn of_hotel(hotel: Hotel, calendar: Calendar, plan: Plan) -> HotelPace {
   own_curves = curves_of(hotel, nights, plan)
   HotelPace {
     name: hotel.name,
-    nights: List.filled_by(nights.size, at => compare(nights[at], own_curves[at], history, plan)),
+    nights: List.filled_by(
+      nights.size,
+      at => compare(nights[at], own_curves[at], history, sizes, plan),
+    ),
   }
 }
 
@@ -220,15 +227,22 @@ fn like_nights(hotel: Hotel, calendar: Calendar, wanted: [Night], plan: Plan) ->
   found
 }
 
-fn compare(night: Night, curve: Curve, history: [Frozen<PastNight>], plan: Plan) -> ComingNight {
+fn compare(
+  night: Night,
+  curve: Curve,
+  history: [Frozen<PastNight>],
+  sizes: Sizes,
+  plan: Plan,
+) -> ComingNight {
   claim if is_in_date_order(history) { is_in_date_order(result.matches) }
 
   days_left: Days = time.days_between(plan.as_of, night.date)
+  size = sizes.on(night.date.day_number())
   matches = history.filter(past => resembles(night, past.night, plan.season_days))
   proof filtering_keeps_date_order(history, past => resembles(night, past.night, plan.season_days))
   forecast =
     forecasts.forecast(curve[days_left], days_left, matches.map(past => past.curve), plan.policy)
-  ComingNight { night, days_left, so_far: curve[days_left..], matches, forecast }
+  ComingNight { night, size, days_left, so_far: curve[days_left..], matches, forecast }
 }
 
 // Whether two hotels have the same curve for each night that's over.
@@ -246,20 +260,21 @@ spec fn have_the_same_past(a: Hotel, b: Hotel, plan: Plan) -> Bool {
 pub proof fn selling_less_never_looks_safer(
   quiet: Hotel,
   busy: Hotel,
+  sizes: Sizes,
   calendar: Calendar,
   plan: Plan,
   at: Size,
 ) {
   require have_the_same_past(quiet, busy, plan), at < plan.nights
-  claim if of_hotel(quiet, calendar, plan) returns worse
-      and of_hotel(busy, calendar, plan) returns better {
+  claim if of_hotel(quiet, sizes, calendar, plan) returns worse
+      and of_hotel(busy, sizes, calendar, plan) returns better {
     if worse.nights[at].so_far[0] <= better.nights[at].so_far[0] {
       looks_no_safer(worse.nights[at].forecast, better.nights[at].forecast)
     }
   }
 
-  if of_hotel(quiet, calendar, plan) returns worse
-      and of_hotel(busy, calendar, plan) returns better {
+  if of_hotel(quiet, sizes, calendar, plan) returns worse
+      and of_hotel(busy, sizes, calendar, plan) returns better {
     same_past_gives_same_matches(quiet, busy, calendar, plan, worse.nights[at], better.nights[at])
   }
 }
@@ -280,6 +295,7 @@ pub proof fn day_use_changes_nothing(
   hotel: Hotel,
   fuller: Hotel,
   place: Size,
+  sizes: Sizes,
   calendar: Calendar,
   plan: Plan,
   at: Size,
@@ -290,8 +306,8 @@ pub proof fn day_use_changes_nothing(
     version.stay.arrival == version.stay.departure
   }
 
-  claim if of_hotel(hotel, calendar, plan) returns before
-      and of_hotel(fuller, calendar, plan) returns after {
+  claim if of_hotel(hotel, sizes, calendar, plan) returns before
+      and of_hotel(fuller, sizes, calendar, plan) returns after {
     before.nights[at] == after.nights[at]
   }
 
@@ -301,8 +317,8 @@ pub proof fn day_use_changes_nothing(
     }
   }
 
-  if of_hotel(hotel, calendar, plan) returns before
-      and of_hotel(fuller, calendar, plan) returns after {
+  if of_hotel(hotel, sizes, calendar, plan) returns before
+      and of_hotel(fuller, sizes, calendar, plan) returns after {
     same_past_gives_same_matches(hotel, fuller, calendar, plan, before.nights[at], after.nights[at])
   }
 }

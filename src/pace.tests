@@ -14,6 +14,7 @@ fn standard() -> Plan {
 fn inn(plan: Plan, more_rows: Str = "") -> List<ComingNight> {
   of_hotel(
     ledger.parse(inn_ledger + more_rows).hotels[0],
+    Sizes {},
     holidays.parse(inn_holidays),
     plan,
   ).nights
@@ -125,7 +126,7 @@ test "the matches are all the nights that a search by hand finds" (
     "{fixtures.ledger_header}Inn,1,booked,{first},{first},{after(first, 1)},1"
   ).hotels[0]
 
-  for coming in of_hotel(hotel, calendar, Plan { ..standard(), as_of }).nights {
+  for coming in of_hotel(hotel, Sizes {}, calendar, Plan { ..standard(), as_of }).nights {
     night = coming.night.date
     expected = first.through(as_of).filter(past => {
       if fairs.has(night) { return fairs.has(past) }

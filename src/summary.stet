@@ -10,20 +10,22 @@ table Column | align: Align {
   likely     | :right
   range      | :right
   usual      | :right
+  size       | :right
   matches    | :right
   outlook    | :left
   holiday    | :left
 }
 
 pub fn text(hotels: [HotelPace], plan: Plan) -> Text {
-  var rows: List<List<Text>> = [Column.all.map(column => "{column.name}")]
+  columns = Column.all.filter(column => plan.shows_sizes or column is not :size)
+  var rows: List<List<Text>> = [columns.map(column => "{column.name}")]
   for hotel in hotels {
     for coming in hotel.nights {
-      rows.push(Column.all.map(column => cell(column, hotel.name, coming)))
+      rows.push(columns.map(column => cell(column, hotel.name, coming)))
     }
   }
 
-  "As of {wording.weekday(plan.as_of)} {plan.as_of}\n{unicode.format_table(rows, Column.all.map(column => column.align))}"
+  "As of {wording.weekday(plan.as_of)} {plan.as_of}\n{unicode.format_table(rows, columns.map(column => column.align))}"
 }
 
 fn cell(column: Column, hotel: Str, coming: ComingNight) -> Text {
@@ -35,6 +37,7 @@ fn cell(column: Column, hotel: Str, coming: ComingNight) -> Text {
     (:range, some(forecast)) => "{forecast.low}-{forecast.high}"
     (:usual, some(forecast)) => "{forecast.usual}"
     (:likely | :range | :usual, none) => "-"
+    (:size, _) => coming.size.map(size => "{size}") else "-"
     (:matches, _) => "{coming.matches.size}"
     (:outlook, some(forecast)) => if forecast.outlook is :weak {
       "WEAK"

@@ -2,6 +2,7 @@ import ./fixtures { date, ledger_header }
 import ./forecasts { Policy }
 import ./holidays
 import ./pace { Plan }
+import ./sizes { Sizes }
 
 // The spans that are warned of, for a hotel with a week's stay from each of `arrivals`. The one
 // coming night is a Fair, as was the night `fair`.
@@ -18,7 +19,7 @@ fn spans(arrivals: [Str], fair: Str, as_of: Str = "2025-12-01") -> List<Text> {
     policy: Policy { min_matches: 3, margin: 15 },
   }
 
-  of_hotel(hotel, pace.of_hotel(hotel, calendar, plan), plan.as_of)
+  of_hotel(hotel, pace.of_hotel(hotel, Sizes {}, calendar, plan), plan.as_of)
     .filter_map(warning => warning.strip_prefix("Inn: no stay began from "))
     .map(rest => rest.cut(',').0)
 }
