@@ -221,6 +221,11 @@ fn Chain.is_match(self, night: Int, past: Int) -> Bool {
     )
 }
 
+fn Chain.is_left_out(self, hotel: Str, night: Int, past: Int) -> Bool {
+  size = @size_on(hotel, night) else return false
+  size == 0 or (@size_on(hotel, past) is some(then) and F64(then) < 0.75 * F64(size))
+}
+
 fn Chain.nights_on_record(self, hotel: Str) -> List<Int> {
   var first = @as_of - 400
   while first <= @as_of and @held(hotel, first, first) == 0 { first += 1 }
@@ -258,7 +263,7 @@ pub fn Chain.work_out(self, hotel: Str) -> List<Worked> {
     night = @as_of + days_left
     so_far = copy @curve(hotel, night)[days_left..]
     matches = on_record
-      .filter(past => @is_match(night, past))
+      .filter(past => @is_match(night, past) and not @is_left_out(hotel, night, past))
       .map(past => (date(past), @curve(hotel, past)))
     Worked {
       hotel,
@@ -284,6 +289,7 @@ pub fn Chain.line(self, night: Worked) -> Text {
   rest = match night.figures {
     some(made) =>
       "{made.likely} {made.low}-{made.high} {made.usual}{sized} {night.matches.size} {made.outlook}"
+    none if night.size == 0 => "- - -{sized} 0 closed"
     none => "- - -{sized} {night.matches.size} no forecast"
   }
 

@@ -677,3 +677,15 @@ test "the chart never replaces the rooms list" with scenarios {
     expect scenarios.read_file("sizes") == "hotel,from,rooms\nInn,2026-01-01,20"
   })
 }
+
+test "a closed or much smaller night is no match, and a closed night has none" with scenarios {
+  with_tool(() => {
+    scenarios.write_file(
+      "sizes",
+      "hotel,from,rooms\nInn,2026-03-10,{each(0, 14)}\nInn,2026-03-11,20",
+    )
+    expect first_night("--rooms sizes") == "Inn Tue 2026-03-24 3 - - - 20 2 no forecast"
+    scenarios.write_file("sizes", "hotel,from,rooms\nInn,2026-03-24,0")
+    expect first_night("--rooms sizes") == "Inn Tue 2026-03-24 3 - - - 0 0 closed"
+  })
+}

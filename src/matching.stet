@@ -1,6 +1,7 @@
 // Decides which nights resemble each other.
 import time { Date }
 import ./holidays { Night }
+import ./sizes { RoomsForSale }
 
 // How far the season reaches on either side of a date. At 182 days, it's the whole year.
 pub type SeasonDays = Int where 0 <= it <= 182
@@ -67,4 +68,21 @@ pub fn resembles(night: Night, other: Night, season_days: SeasonDays) -> Bool {
       theirs => ours.key == theirs.key and ours.position == theirs.position
     )
   )
+}
+
+// A past night with far fewer rooms for sale couldn't have sold what the coming night can. A size
+// is none where it's unknown.
+pub spec fn are_comparable(size: Int?, past_size: Int?) -> Bool {
+  if size == 0 or past_size == 0 { return false }
+  not (size is some(now) and past_size is some(then) and 4 * then < 3 * now)
+}
+
+pub fn suits_size(size: RoomsForSale?, past_size: RoomsForSale?) -> Bool {
+  claim result == are_comparable(size, past_size)
+
+  match (size, past_size) {
+    (some(0), _) | (_, some(0)) => false
+    (some(now), some(then)) => then >= now - now / 4
+    else => true
+  }
 }

@@ -61,3 +61,13 @@ test "an ordinary night doesn't match the holiday that fell there last year" {
   expect not is_match("2025-03-28", "2024-03-29")
   expect is_match("2025-03-28", "2024-03-22")
 }
+
+test "a past night needs three quarters of the coming night's size" {
+  expect suits_size(12, each(9, 12, 1_000_000)) and not suits_size(12, 8)
+  expect suits_size(13, 10) and not suits_size(13, 9)
+}
+
+test "a night of unknown size is compared with any that's open" {
+  expect suits_size(1_000_000, none) and suits_size(none, none)
+  expect not suits_size(0, none) and not suits_size(each(0, 1), 0) and not suits_size(0, 5)
+}

@@ -4,7 +4,7 @@ import ./curves { Curve }
 import ./forecasts { Forecast, Policy }
 import ./holidays { Calendar, Night }
 import ./ledger { Hotel }
-import ./matching { SeasonDays, are_alike, resembles }
+import ./matching { SeasonDays, are_alike, resembles, suits_size }
 import ./reservations { held }
 import ./sizes { RoomsForSale, Sizes }
 
@@ -41,6 +41,7 @@ pub data ComingNight {
 pub data HotelPace { name: Text, nights: List<ComingNight> }
 
 pub fn ComingNight.held_now(self) -> Int { @so_far[0] }
+pub fn ComingNight.is_closed(self) -> Bool { @size == 0 }
 
 spec fn hotel_held(hotel: Hotel, night: Int, day: Int) -> Int {
   hotel.reservations.sum(each => held(each, night, day))
@@ -238,11 +239,16 @@ fn compare(
 
   days_left: Days = time.days_between(plan.as_of, night.date)
   size = sizes.on(night.date.day_number())
-  matches = history.filter(past => resembles(night, past.night, plan.season_days))
-  proof filtering_keeps_date_order(history, past => resembles(night, past.night, plan.season_days))
+  matches = history.filter(past => is_match(night, past.night, sizes, plan))
+  proof filtering_keeps_date_order(history, past => is_match(night, past.night, sizes, plan))
   forecast =
     forecasts.forecast(curve[days_left], days_left, matches.map(past => past.curve), plan.policy)
   ComingNight { night, size, days_left, so_far: curve[days_left..], matches, forecast }
+}
+
+fn is_match(night: Night, other: Night, sizes: Sizes, plan: Plan) -> Bool {
+  resembles(night, other, plan.season_days)
+    and suits_size(sizes.on(night.date.day_number()), sizes.on(other.date.day_number()))
 }
 
 // Whether two hotels have the same curve for each night that's over.

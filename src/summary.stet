@@ -44,7 +44,7 @@ fn cell(column: Column, hotel: Str, coming: ComingNight) -> Text {
     } else {
       forecast.outlook.name
     }
-    (:outlook, none) => "no forecast"
+    (:outlook, none) => if coming.is_closed() { "closed" } else { "no forecast" }
     (:holiday, _) => coming.night.holiday_label()
   }
 }
