@@ -241,18 +241,21 @@ pub fn median(counts: [Int]) -> Int {
   left.sum().floor_div(left.size)
 }
 
-fn Chain.figures(self, held: Int, days_left: Int, curves: [List<Int>]) -> Figures? {
+pub fn within_size(count: Int, size: Int?) -> Int { count.clamp(0, size else Int.max_value()) }
+
+fn Chain.figures(self, held: Int, days_left: Int, curves: [List<Int>], size: Int?) -> Figures? {
   if curves.size < @min_matches { return none }
   ends = curves.map(curve => held + curve[0] - curve[days_left]).sorted()
-  likely = max(median(ends), 0)
-  usual = median(curves.map(curve => curve[0]))
+  likely = within_size(median(ends), size)
+  usual = within_size(median(curves.map(curve => curve[0])), size)
   is_normal = (likely - usual).abs() * 100 <= usual * @margin
+  judged = if is_normal { "normal" } else if likely < usual { "WEAK" } else { "strong" }
   Figures {
     likely,
-    low: max(ends[0], 0),
-    high: max(ends[ends.size - 1], 0),
+    low: within_size(ends[0], size),
+    high: within_size(ends[ends.size - 1], size),
     usual,
-    outlook: if is_normal { "normal" } else if likely < usual { "WEAK" } else { "strong" },
+    outlook: if size == likely { "sell-out" } else { judged },
   }
 }
 
@@ -261,6 +264,7 @@ pub fn Chain.work_out(self, hotel: Str) -> List<Worked> {
   List.filled_by(@nights, at => {
     days_left = at + 1
     night = @as_of + days_left
+    size = @size_on(hotel, night)
     so_far = copy @curve(hotel, night)[days_left..]
     matches = on_record
       .filter(past => @is_match(night, past) and not @is_left_out(hotel, night, past))
@@ -268,9 +272,9 @@ pub fn Chain.work_out(self, hotel: Str) -> List<Worked> {
     Worked {
       hotel,
       date: date(night),
-      size: @size_on(hotel, night),
+      size,
       days_left,
-      figures: @figures(so_far[0], days_left, matches.map(past => past.1)),
+      figures: @figures(so_far[0], days_left, matches.map(past => past.1), size),
       so_far,
       matches,
       holiday: @holidays_on(night).join(" + "),
@@ -282,10 +286,18 @@ pub fn weekday(night: Date) -> Text {
   ["Mon", "Tue", "Wed", "Thu", "Fri", "Sat", "Sun"][night.weekday() - 1]
 }
 
+// Such as "66%".
+pub fn Worked.occupancy(self) -> Text? {
+  (some(made), some(size)) = (@figures, @size) else return none
+  var percent = 100
+  while percent * size > 100 * made.likely { percent -= 1 }
+  "{percent}%"
+}
+
 // The night's line in the table, with single spaces.
 pub fn Chain.line(self, night: Worked) -> Text {
   size = night.size.map(rooms => "{rooms}") else "-"
-  sized = if @sizes is none { "" } else { " {size}" }
+  sized = if @sizes is none { "" } else { " {size} {night.occupancy() else "-"}" }
   rest = match night.figures {
     some(made) =>
       "{made.likely} {made.low}-{made.high} {made.usual}{sized} {night.matches.size} {made.outlook}"

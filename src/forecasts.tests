@@ -34,3 +34,20 @@ test "an empty night isn't weak if its matches were empty too" {
 test "the likely path joins what's held to the likely count" {
   expect likely_path(20, 2, three) == [60, 40, 20]
 }
+
+test "each figure is worked out in full, and then capped at the size" {
+  expect forecast(20, 2, three, standard, size: 70)
+    == Forecast { likely: 60, low: 50, high: 70, usual: 70, outlook: :normal }
+  expect forecast(20, 2, three, standard, size: 45)
+    == Forecast { likely: 45, low: 45, high: 45, usual: 45, outlook: :sell_out }
+}
+
+test "a night is a sell-out only if likely reaches the size" {
+  expect forecast(80, 2, three, standard, size: 121)?.outlook == :strong
+  expect forecast(80, 2, three, standard, size: 120)?.outlook == :sell_out
+}
+
+test "the likely path stops at the size, but begins at all that's held" {
+  expect likely_path(20, 2, three, size: 50) == [50, 40, 20]
+  expect likely_path(20, 2, three, size: 15) == [15, 15, 20]
+}

@@ -304,10 +304,11 @@ fn expect_forecast(panel: Panel, night: Worked) {
     return
   }
 
-  expect panel.outlook() == made.outlook.lower_ascii()
+  expect panel.outlook() == made.outlook.lower_ascii().replace("-", "_")
   expect panel.text("verdict end") == match made.outlook {
     "WEAK" => "▼ WEAK"
     "strong" => "▲ strong"
+    "sell-out" => "★ sell-out"
     else => ""
   }
 
@@ -316,8 +317,9 @@ fn expect_forecast(panel: Panel, night: Worked) {
   expect panel.values("final") == [(0, made.likely)]
   expect panel.values("range") == [(0, made.low), (0, made.high)]
   expect panel.values("ahead") == List.filled_by(night.days_left + 1, until => {
+    if until == night.days_left { return (until, held) }
     ends = night.matches.map(past => held + past.1[until] - past.1[night.days_left])
-    (until, max(by_hand.median(ends), 0))
+    (until, by_hand.within_size(by_hand.median(ends), night.size))
   })
 }
 
@@ -684,8 +686,98 @@ test "a closed or much smaller night is no match, and a closed night has none" w
       "sizes",
       "hotel,from,rooms\nInn,2026-03-10,{each(0, 14)}\nInn,2026-03-11,20",
     )
-    expect first_night("--rooms sizes") == "Inn Tue 2026-03-24 3 - - - 20 2 no forecast"
+    expect first_night("--rooms sizes") == "Inn Tue 2026-03-24 3 - - - 20 - 2 no forecast"
     scenarios.write_file("sizes", "hotel,from,rooms\nInn,2026-03-24,0")
-    expect first_night("--rooms sizes") == "Inn Tue 2026-03-24 3 - - - 0 0 closed"
+    expect first_night("--rooms sizes") == "Inn Tue 2026-03-24 3 - - - 0 - 0 closed"
+  })
+}
+
+// The rows of a hotel whose `nights` are each given with the rooms held 10 days out, and then on
+// the day. For a coming night, those are the same. The last row makes March 23 the as-of day.
+fn sales(hotel: Str, nights: [(Str, Int, Int)]) -> List<Text> {
+  var rows = List<Text>()
+  for (night, early, final) in nights {
+    day = fixtures.date(night).day_number()
+    stay = "{night},{time.Date.from_day_number(day + 1)}"
+    rows.push("{hotel},{night},booked,{time.Date.from_day_number(day - 10)},{stay},{early}")
+    if final != early { rows.push("{hotel},{night},changed,{night},{stay},{final}") }
+  }
+
+  rows + ["{hotel},T,booked,2026-03-23,2026-06-01,2026-06-02,1"]
+}
+
+// From Tuesday to Friday, the Inn gained 2, 4 and 9 rooms on the day in the last three weeks.
+fn four_weekdays() -> List<Text> {
+  var nights = List<(Text, Int, Int)>()
+  for at, held in [7, 5, 4, 14] {
+    for week, final in [12, 14, 19] {
+      nights.push(("2026-03-{(3 + at + 7 * week).zero_pad(2)}", 10, final))
+    }
+
+    nights.push(("2026-03-{24 + at}", held, held))
+  }
+
+  sales("Inn", nights.map(night => (night.0[..], night.1, night.2)))
+}
+
+test "forecasts are capped at the size, and judged from the capped figures" with scenarios {
+  with_tool(() => {
+    size_rows = ["INN,2026-03-27,21", "inn,2026-03-24,10", "Inn,2026-01-01,20", "Inn,2026-03-26,12"]
+    stdout = """
+      As of Mon 2026-03-23
+      hotel  night           held  likely  range  usual  size  occupancy  matches  outlook   holiday
+      Inn    Tue 2026-03-24     7      10   9-10     10    10       100%        3  sell-out
+      Inn    Wed 2026-03-25     5       9   7-10     10    10        90%        3  normal
+      Inn    Thu 2026-03-26     4       8   6-12     12    12        66%        3  WEAK
+      Inn    Fri 2026-03-27    14      18  16-21     14    21        85%        3  strong
+
+      """
+
+    expect run_sized(four_weekdays(), size_rows, "--nights 4") == CommandResult { stdout }
+  })
+}
+
+test "a night of just three quarters of the size is a match, and a smaller one isn't"
+    with scenarios {
+  with_tool(() => {
+    tuesdays = [
+      ("2026-03-03", 4, 5),
+      ("2026-03-10", 5, 7),
+      ("2026-03-17", 6, 9),
+      ("2026-03-24", 5, 5),
+    ]
+    wednesdays = [
+      ("2026-03-04", 4, 5),
+      ("2026-03-11", 5, 7),
+      ("2026-03-18", 6, 9),
+      ("2026-03-25", 5, 5),
+    ]
+    size_rows = ["Inn,2026-01-01,9", "Inn,2026-03-11,8", "Inn,2026-03-12,12"]
+    stdout = """
+      As of Mon 2026-03-23
+      hotel  night           held  likely  range  usual  size  occupancy  matches  outlook      holiday
+      Inn    Tue 2026-03-24     5       7    6-8      7    12        58%        3  normal
+      Inn    Wed 2026-03-25     5       -      -      -    12          -        2  no forecast
+
+      """
+
+    expect run_sized(sales("Inn", tuesdays[..] + wednesdays), size_rows, "--nights 2")
+      == CommandResult { stdout }
+  })
+}
+
+test "a night before the first size is a match, and a closed one isn't" with scenarios {
+  with_tool(() => {
+    rows = sales("Inn", [("2026-03-03", 10, 12), ("2026-03-17", 10, 14), ("2026-03-24", 6, 6)])
+    size_rows = ["Inn,2026-03-09,0", "Inn,2026-03-12,20", "Inn,2026-03-25,0"]
+    stdout = """
+      As of Mon 2026-03-23
+      hotel  night           held  likely  range  usual  size  occupancy  matches  outlook  holiday
+      Inn    Tue 2026-03-24     6       9   8-10     13    20        45%        2  WEAK
+      Inn    Wed 2026-03-25     0       -      -      -     0          -        0  closed
+
+      """
+
+    expect run_sized(rows, size_rows, "--nights 2 --min-matches 2") == CommandResult { stdout }
   })
 }

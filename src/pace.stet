@@ -43,6 +43,13 @@ pub data HotelPace { name: Text, nights: List<ComingNight> }
 pub fn ComingNight.held_now(self) -> Int { @so_far[0] }
 pub fn ComingNight.is_closed(self) -> Bool { @size == 0 }
 
+// The likely count as a percentage of the size, rounded down.
+pub fn ComingNight.occupancy(self) -> Int? {
+  forecast = try @forecast
+  size = try @size
+  100 * forecast.likely / size
+}
+
 spec fn hotel_held(hotel: Hotel, night: Int, day: Int) -> Int {
   hotel.reservations.sum(each => held(each, night, day))
 }
@@ -111,7 +118,9 @@ spec fn has_its_own_forecast(coming: ComingNight, policy: Policy) -> Bool {
   held_now = coming.so_far.first() else return false
   match_curves = coming.matches.map(past => past.curve)
   coming.matches.size >= policy.min_matches
-    and forecasts.follows_from(made, held_now, coming.days_left, match_curves, policy.margin)
+    and forecasts.follows_from(
+      made, held_now, coming.days_left, match_curves, policy.margin, coming.size,
+    )
 }
 
 spec fn is_over_and_counted(hotel: Hotel, past: PastNight, plan: Plan) -> Bool {
@@ -241,8 +250,13 @@ fn compare(
   size = sizes.on(night.date.day_number())
   matches = history.filter(past => is_match(night, past.night, sizes, plan))
   proof filtering_keeps_date_order(history, past => is_match(night, past.night, sizes, plan))
-  forecast =
-    forecasts.forecast(curve[days_left], days_left, matches.map(past => past.curve), plan.policy)
+  forecast = forecasts.forecast(
+    curve[days_left],
+    days_left,
+    matches.map(past => past.curve),
+    plan.policy,
+    size,
+  )
   ComingNight { night, size, days_left, so_far: curve[days_left..], matches, forecast }
 }
 

@@ -58,7 +58,7 @@ pub spec fn fits(coming: ComingNight, max_rooms: Int) -> Bool {
   if [forecast.low, forecast.likely, forecast.high].any(rooms => rooms > max_rooms) { return false }
   held = coming.so_far.first() else 0
   every until in 0..coming.days_left + 1 {
-    forecasts.likely_on(held, coming.days_left, match_curves, until) <= max_rooms
+    forecasts.path_on(held, coming.days_left, match_curves, coming.size, until) <= max_rooms
   }
 }
 
@@ -75,7 +75,8 @@ pub fn peak(coming: ComingNight) -> Int {
 }
 
 fn likely_path(coming: ComingNight) -> List<Int> {
-  forecasts.likely_path(coming.held_now(), coming.days_left, coming.matches.map(past => past.curve))
+  match_curves = coming.matches.map(past => past.curve)
+  forecasts.likely_path(coming.held_now(), coming.days_left, match_curves, coming.size)
 }
 
 fn band(coming: ComingNight, plot: Plot) -> Html {
@@ -114,6 +115,7 @@ fn verdict(forecast: Forecast?) -> Str {
     :weak => "▼ WEAK"
     :normal => ""
     :strong => "▲ strong"
+    :sell_out => "★ sell-out"
   }
 }
 

@@ -11,13 +11,14 @@ table Column | align: Align {
   range      | :right
   usual      | :right
   size       | :right
+  occupancy  | :right
   matches    | :right
   outlook    | :left
   holiday    | :left
 }
 
 pub fn text(hotels: [HotelPace], plan: Plan) -> Text {
-  columns = Column.all.filter(column => plan.shows_sizes or column is not :size)
+  columns = Column.all.filter(column => plan.shows_sizes or column is not :size | :occupancy)
   var rows: List<List<Text>> = [columns.map(column => "{column.name}")]
   for hotel in hotels {
     for coming in hotel.nights {
@@ -38,11 +39,12 @@ fn cell(column: Column, hotel: Str, coming: ComingNight) -> Text {
     (:usual, some(forecast)) => "{forecast.usual}"
     (:likely | :range | :usual, none) => "-"
     (:size, _) => coming.size.map(size => "{size}") else "-"
+    (:occupancy, _) => coming.occupancy().map(percent => "{percent}%") else "-"
     (:matches, _) => "{coming.matches.size}"
-    (:outlook, some(forecast)) => if forecast.outlook is :weak {
-      "WEAK"
-    } else {
-      forecast.outlook.name
+    (:outlook, some(forecast)) => match forecast.outlook {
+      :weak => "WEAK"
+      :normal | :strong => forecast.outlook.name
+      :sell_out => "sell-out"
     }
     (:outlook, none) => if coming.is_closed() { "closed" } else { "no forecast" }
     (:holiday, _) => coming.night.holiday_label()
