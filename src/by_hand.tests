@@ -347,6 +347,19 @@ fn Chain.doubtful_matches(self, hotel: Str) -> List<Text> {
   found
 }
 
+fn Chain.overbooking(self, hotel: Str) -> List<Text> {
+  var count = 0, first = 0
+  for night in reverse @as_of + 1..=@as_of + @nights {
+    size = @size_on(hotel, night) else continue
+    if @held(hotel, night, @as_of) <= size { continue }
+    count += 1
+    first = night
+  }
+
+  if count == 0 { return [] }
+  ["more rooms are held than are for sale on {count} of the coming nights, first on {date(first)}"]
+}
+
 // The warnings that a holiday may be due among the coming nights, yet isn't listed.
 pub fn Chain.unlisted_holidays(self) -> List<Text> {
   var found = List<(Int, Text, Text)>()
@@ -369,6 +382,7 @@ pub fn Chain.unlisted_holidays(self) -> List<Text> {
 // The lines on standard error.
 pub fn Chain.warnings(self) -> List<Text> {
   @unlisted_holidays() + hotels.flat_map(hotel => {
-    (@early_end(hotel) + @doubtful_matches(hotel)).map(warning => "pace: {hotel}: {warning}")
+    own = @early_end(hotel) + @doubtful_matches(hotel) + @overbooking(hotel)
+    own.map(warning => "pace: {hotel}: {warning}")
   })
 }

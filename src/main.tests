@@ -781,3 +781,60 @@ test "a night before the first size is a match, and a closed one isn't" with sce
     expect run_sized(rows, size_rows, "--nights 2 --min-matches 2") == CommandResult { stdout }
   })
 }
+
+fn overbooked(count: Int, first: Str) -> Text {
+  "pace: Inn: more rooms are held than are for sale on {count} of the coming nights, first on {first}\n"
+}
+
+test "an overbooked night shows all its rooms, and gets a warning" with scenarios {
+  with_tool(() => {
+    tuesdays = [("2026-03-03", 16, 10), ("2026-03-10", 16, 9), ("2026-03-17", 16, 10)]
+    wednesdays = [("2026-03-04", 8, 8), ("2026-03-11", 8, 9), ("2026-03-18", 8, 5)]
+    coming = [("2026-03-24", 12, 12), ("2026-03-25", 11, 11)]
+    rows = sales("Inn", tuesdays[..] + wednesdays + coming)
+    stdout = """
+      As of Mon 2026-03-23
+      hotel  night           held  likely  range  usual  size  occupancy  matches  outlook   holiday
+      Inn    Tue 2026-03-24    12       6    5-6     10    10        60%        3  WEAK
+      Inn    Wed 2026-03-25    11      10   8-10      8    10       100%        3  sell-out
+
+      """
+
+    expect run_sized(rows, ["Inn,2026-01-01,10"], "--nights 2")
+      == CommandResult { stdout, stderr: overbooked(2, "2026-03-24") }
+
+    // A night that's just full has a room for every guest.
+    expect run_sized(rows, ["Inn,2026-01-01,12"], "--nights 2").stderr == ""
+  })
+}
+
+test "a closed holiday is no match, and guests on a closed night get a warning" with scenarios {
+  with_tool(() => {
+    nights = [
+      ("2023-04-09", 6, 8),
+      ("2025-04-20", 8, 12),
+      ("2026-03-24", 5, 5),
+      ("2026-03-25", 3, 3),
+    ]
+    fairs = ["2023-04-09,Fair", "2024-03-31,Fair", "2025-04-20,Fair", "2026-03-24,Fair"]
+    size_rows = [
+      "Inn,2023-01-01,15",
+      "Inn,2023-04-10,0",
+      "Inn,2025-04-20,15",
+      "Inn,2025-04-21,0",
+      "Inn,2026-03-24,15",
+      "Inn,2026-03-25,0",
+    ]
+
+    stdout = """
+      As of Mon 2026-03-23
+      hotel  night           held  likely  range  usual  size  occupancy  matches  outlook  holiday
+      Inn    Tue 2026-03-24     5       8    7-9     10    15        53%        2  WEAK     Fair
+      Inn    Wed 2026-03-25     3       -      -      -     0          -        0  closed
+
+      """
+
+    expect run_sized(sales("Inn", nights), size_rows, "--nights 2 --min-matches 2", fairs)
+      == CommandResult { stdout, stderr: overbooked(1, "2026-03-25") }
+  })
+}

@@ -1,5 +1,5 @@
 // Warns of holes in the files. The nights in a hole pass for nights that didn't sell, or that
-// weren't holidays.
+// weren't holidays. It also warns of nights whose guests won't all have a room.
 import system
 import time { Date, DayNumber }
 import ./holidays { Calendar }
@@ -55,6 +55,15 @@ pub fn of_hotel(hotel: Hotel, compared: HotelPace, as_of: Date) -> List<Text> {
       "no stay began from {Date.from_day_number(lull.first)} to {Date.from_day_number(lull.last)},"
         + " yet some of those nights are matches;"
         + " if the rows are wrong, mend them or give --history-from"
+    )
+  }
+
+  overbooked =
+    compared.nights.filter(coming => coming.size is some(size) and coming.held_now() > size)
+  if overbooked.first() is some(first) {
+    warnings.push(
+      "more rooms are held than are for sale on {overbooked.size} of the coming nights,"
+        + " first on {first.night.date}"
     )
   }
 
