@@ -115,6 +115,12 @@ fn some_sizes(edit rng: Rng, as_of: Int) -> List<SizeRow> {
     }
   }
 
+  // These hotels have no reservations.
+  for at in 0..rng.below(4) {
+    hotel = ["Abey", "abey", "Ritz", "inns"][rng.below(4)]
+    rows.push(SizeRow { hotel, from: as_of - at, rooms: 0 })
+  }
+
   rng.shuffle(edit rows)
   rows
 }
@@ -379,9 +385,15 @@ pub fn Chain.unlisted_holidays(self) -> List<Text> {
   })
 }
 
+pub fn Chain.unknown_hotels(self) -> List<Text> {
+  ["abey", "inns", "ritz"]
+    .filter_map(key => (@sizes else []).first_where(row => row.hotel.lower_ascii() == key)?.hotel)
+    .map(name => "pace: the rooms list names {name}, which has no reservations")
+}
+
 // The lines on standard error.
 pub fn Chain.warnings(self) -> List<Text> {
-  @unlisted_holidays() + hotels.flat_map(hotel => {
+  @unlisted_holidays() + @unknown_hotels() + hotels.flat_map(hotel => {
     own = @early_end(hotel) + @doubtful_matches(hotel) + @overbooking(hotel)
     own.map(warning => "pace: {hotel}: {warning}")
   })

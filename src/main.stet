@@ -102,6 +102,9 @@ fn run(options: Options) {
   var records = load(options.reservations, ledger.parse)
   calendar = load(options.holidays, holidays.parse)
   rooms_list = if options.rooms is some(file) { load(file, sizes.parse) } else { RoomsList.empty() }
+
+  // This needs every hotel in the file, so it comes before --hotel drops any.
+  unknown_hotels = warnings.of_rooms_list(rooms_list, records.hotels)
   if options.hotel is some(name) { keep_hotel(edit records, name) }
 
   plan = options.plan(records.last_day)
@@ -109,7 +112,7 @@ fn run(options: Options) {
     pace.of_hotel(hotel, rooms_list.sizes_of(hotel.name), calendar, plan)
   })
 
-  var general = warnings.of_calendar(calendar, plan)
+  var general = warnings.of_calendar(calendar, plan) + unknown_hotels
   if date_warning(options.as_of, records.last_day, time.date(Clock.now())) is some(warning) {
     general.insert(0, warning)
   }

@@ -557,7 +557,8 @@ test "the chart has just the warnings that are printed, each in its place" (seed
     scenarios.write_file("days", chain.holidays_file())
 
     page = expect_warnings_on_chart(chain.options() + ["", " --hotel inn"][rng.below(2)])
-    expect page.banners.map(banner => "pace: {banner.text()}") == chain.unlisted_holidays()
+    expect page.banners.map(banner => "pace: {banner.text()}")
+      == chain.unlisted_holidays() + chain.unknown_hotels()
     for section in page.sections {
       expect section.banners.all(banner => banner.text().starts_with("{section.name}: "))
     }
@@ -836,5 +837,52 @@ test "a closed holiday is no match, and guests on a closed night get a warning" 
 
     expect run_sized(sales("Inn", nights), size_rows, "--nights 2 --min-matches 2", fairs)
       == CommandResult { stdout, stderr: overbooked(1, "2026-03-25") }
+  })
+}
+
+fn unknown_hotel(name: Str) -> Text {
+  "pace: the rooms list names {name}, which has no reservations\n"
+}
+
+test "a misspelled hotel gets a warning, and the real one has no size" with scenarios {
+  with_tool(() => {
+    abbey = [("2026-03-03", 3, 4), ("2026-03-10", 3, 4), ("2026-03-17", 3, 5), ("2026-03-24", 1, 1)]
+    rows = four_weekdays() + sales("Abbey", abbey)
+    stdout = """
+      As of Mon 2026-03-23
+      hotel  night           held  likely  range  usual  size  occupancy  matches  outlook  holiday
+      Abbey  Tue 2026-03-24     1       2    2-3      4     -          -        3  WEAK
+      Abbey  Wed 2026-03-25     0       0    0-0      0     -          -        3  normal
+      Inn    Tue 2026-03-24     7      11   9-16     14     -          -        3  WEAK
+      Inn    Wed 2026-03-25     5       9   7-14     14    40        22%        3  WEAK
+
+      """
+
+    expect run_sized(rows, ["Inn,2026-03-25,40", "Abey,2026-01-01,0"], "--nights 2")
+      == CommandResult { stdout, stderr: unknown_hotel("Abey") }
+  })
+}
+
+test "unknown hotels are warned of by name, after the holidays, even with --hotel" with scenarios {
+  with_tool(() => {
+    size_rows = [
+      "Ritz,2026-02-01,5",
+      "RITZ,2026-01-01,5",
+      "ABBEY,2026-01-01,5",
+      "lodge,2026-01-01,5",
+      "Inn,2026-01-01,3",
+    ]
+
+    expect run_sized(
+      two_hotels,
+      size_rows,
+      "--nights 1 {each("", "--hotel inn")}",
+      last_easter,
+    ).stderr
+      == unlisted("Easter", "2025-04-20")
+        + unknown_hotel("lodge")
+        + unknown_hotel("Ritz")
+        + "pace: Inn: the latest row is dated 2026-03-13, so the days since count as having no bookings\n"
+        + overbooked(1, "2026-03-24")
   })
 }

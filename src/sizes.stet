@@ -51,6 +51,12 @@ pub fn RoomsList.sizes_of(self, hotel: Str) -> Sizes {
   Sizes { steps: listing.steps.sorted_by(step => step.from) }
 }
 
+// The listed hotels that aren't among `hotels`, in order of name.
+pub fn RoomsList.names_not_in(self, hotels: [Text]) -> List<Text> {
+  known = Set.of(hotels.map(name => unicode.name_key(name)))
+  @by_key.keys().filter(key => not known.has(key)).sorted().map(key => @by_key[key].name)
+}
+
 pub fn Sizes.on(self, night: Int) -> RoomsForSale? {
   begun = @steps.partition_point(step => step.from <= night)
   if begun == 0 { none } else { @steps[begun - 1].rooms }

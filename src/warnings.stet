@@ -5,6 +5,7 @@ import time { Date, DayNumber }
 import ./holidays { Calendar }
 import ./ledger { Hotel }
 import ./pace { HotelPace, Plan }
+import ./sizes { RoomsList }
 
 // A hotel that's open doesn't go more nights than this without a new guest.
 const max_quiet_nights = 90
@@ -38,6 +39,12 @@ pub fn of_calendar(calendar: Calendar, plan: Plan) -> List<Text> {
     "the holiday {listing.name} isn't listed in the {max_days_to_next} days"
       + " after {Date.from_day_number(listing.day)}, so its next nights may be counted as ordinary"
   })
+}
+
+// A misspelled name would lose that hotel's sizes and closures.
+pub fn of_rooms_list(list: RoomsList, hotels: [Hotel]) -> List<Text> {
+  list.names_not_in(hotels.map(hotel => hotel.name))
+    .map(name => "the rooms list names {name}, which has no reservations")
 }
 
 pub fn of_hotel(hotel: Hotel, compared: HotelPace, as_of: Date) -> List<Text> {
