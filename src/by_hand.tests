@@ -335,6 +335,7 @@ fn Chain.first_nights(self, hotel: Str) -> Set<Int> {
 }
 
 // Looks both ways from each match, and warns if it's among more than 90 nights with no new stay.
+// Closed nights don't count.
 fn Chain.doubtful_matches(self, hotel: Str) -> List<Text> {
   began = @first_nights(hotel)
   matches = @work_out(hotel).flat_map(night => night.matches.map(past => past.0.day_number()))
@@ -343,7 +344,8 @@ fn Chain.doubtful_matches(self, hotel: Str) -> List<Text> {
     var first = night, last = night
     while not began.has(first - 1) { first -= 1 }
     while last < @as_of and not began.has(last + 1) { last += 1 }
-    if last - first < 90 { continue }
+    stretch = List.filled_by(last + 1 - first, at => first + at)
+    if stretch.size - stretch.count(day => @size_on(hotel, day) == 0) <= 90 { continue }
     found.push_unique(
       "no stay began from {date(first)} to {date(last)}, yet some of those nights are matches;"
         + " if the rows are wrong, mend them or give --history-from"

@@ -108,8 +108,9 @@ fn run(options: Options) {
   if options.hotel is some(name) { keep_hotel(edit records, name) }
 
   plan = options.plan(records.last_day)
-  hotels = records.hotels.map(hotel => {
-    pace.of_hotel(hotel, rooms_list.sizes_of(hotel.name), calendar, plan)
+  hotel_sizes = records.hotels.map(hotel => rooms_list.sizes_of(hotel.name))
+  hotels = List.filled_by(records.hotels.size, at => {
+    pace.of_hotel(records.hotels[at], hotel_sizes[at], calendar, plan)
   })
 
   var general = warnings.of_calendar(calendar, plan) + unknown_hotels
@@ -118,7 +119,7 @@ fn run(options: Options) {
   }
 
   found = Warnings.of(general, List.filled_by(hotels.size, at => {
-    warnings.of_hotel(records.hotels[at], hotels[at], plan.as_of)
+    warnings.of_hotel(records.hotels[at], hotel_sizes[at], hotels[at], plan.as_of)
   }))
 
   for warning in found.in_order() { io.print_error("pace: {warning}") }

@@ -61,3 +61,13 @@ pub fn Sizes.on(self, night: Int) -> RoomsForSale? {
   begun = @steps.partition_point(step => step.from <= night)
   if begun == 0 { none } else { @steps[begun - 1].rooms }
 }
+
+// How many of the nights from `first` to `last` aren't closed. That includes any of unknown size.
+pub fn Sizes.open_nights(self, first: Int, last: Int) -> Int {
+  var count = 0
+  for night in first..=last {
+    if @on(night) != 0 { count += 1 }
+  }
+
+  count
+}

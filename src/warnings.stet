@@ -5,7 +5,7 @@ import time { Date, DayNumber }
 import ./holidays { Calendar }
 import ./ledger { Hotel }
 import ./pace { HotelPace, Plan }
-import ./sizes { RoomsList }
+import ./sizes { RoomsList, Sizes }
 
 // A hotel that's open doesn't go more nights than this without a new guest.
 const max_quiet_nights = 90
@@ -47,7 +47,7 @@ pub fn of_rooms_list(list: RoomsList, hotels: [Hotel]) -> List<Text> {
     .map(name => "the rooms list names {name}, which has no reservations")
 }
 
-pub fn of_hotel(hotel: Hotel, compared: HotelPace, as_of: Date) -> List<Text> {
+pub fn of_hotel(hotel: Hotel, sizes: Sizes, compared: HotelPace, as_of: Date) -> List<Text> {
   var warnings = List<Text>()
 
   // Each hotel's export may end on a different day.
@@ -55,8 +55,8 @@ pub fn of_hotel(hotel: Hotel, compared: HotelPace, as_of: Date) -> List<Text> {
     warnings.push("the latest row is dated {latest}, so the days since count as having no bookings")
   }
 
-  // A closed season does no harm unless a coming night is compared with it.
-  for lull in long_lulls(hotel, as_of.day_number()) {
+  // A lull does no harm unless a coming night is compared with it.
+  for lull in long_lulls(hotel, sizes, as_of.day_number()) {
     if not lull.has_a_match(compared) { continue }
     warnings.push(
       "no stay began from {Date.from_day_number(lull.first)} to {Date.from_day_number(lull.last)},"
@@ -82,14 +82,16 @@ fn latest_row(hotel: Hotel) -> Date? {
 }
 
 // These go by new stays and not by empty nights, which one long stay would hide.
-fn long_lulls(hotel: Hotel, as_of: DayNumber) -> List<Lull> {
+fn long_lulls(hotel: Hotel, sizes: Sizes, as_of: DayNumber) -> List<Lull> {
   first_nights = hotel.reservations.filter_map(each => each.first_night())
   busy = Set.of(first_nights.filter(night => night <= as_of)).keys().sorted()
 
   var lulls = List<Lull>()
   for at, night in busy {
     last = if busy.get(at + 1) is some(next) { next - 1 } else { as_of }
-    if last - night > max_quiet_nights { lulls.push(Lull { first: night + 1, last }) }
+    if sizes.open_nights(night + 1, last) > max_quiet_nights {
+      lulls.push(Lull { first: night + 1, last })
+    }
   }
 
   lulls
