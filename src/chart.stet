@@ -10,6 +10,9 @@ import ./wording
 const style: Html = embed "chart_style.html"
 const legend: Html = embed "chart_legend.html"
 
+// These styles and this part of the legend are only for a chart with a rooms list.
+const sizes_key: Html = embed "chart_sizes.html"
+
 // These are in pixels.
 const page_width = 1738
 const margin = 24
@@ -54,18 +57,19 @@ pub fn svg(hotels: [HotelPace], found: Warnings, plan: Plan) -> Text {
   var parts: List<Html> = [general.markup], top = header_height + general.height
   for at, hotel in hotels {
     own = banners_at(top + hotel_heading_height, found.by_hotel[at])
-    parts.push(section(hotel, own, grid, top, plan.horizon))
+    parts.push(section(hotel, own, grid, top, plan))
     top += hotel_heading_height + own.height + rows * grid.row_height
   }
 
   height = top - gap + margin
+  more_legend: Html = if plan.shows_sizes { sizes_key } else { "" }
   page: Html = """
     <svg xmlns="http://www.w3.org/2000/svg" width="{page_width}" height="{height}" viewBox="0 0 {page_width} {height}">
     {style}
     <rect class="page" width="{page_width}" height="{height}"/>
     <text class="title" x="{margin}" y="44">Booking pace as of {wording.full_date(plan.as_of)}</text>
     <text class="lead" x="{margin}" y="70">Rooms held (up) against days left before the night (across)</text>
-    {legend}
+    {legend}{more_legend}
     {parts}
     </svg>
 
@@ -79,13 +83,19 @@ fn banners_at(top: Int, lines: [LogLine]) -> Stack {
 }
 
 // A hotel's panels share one scale, so that its nights can be compared by eye.
-fn section(hotel: HotelPace, own: Stack, grid: Grid, top: Int, horizon: Size) -> Html {
+fn section(hotel: HotelPace, own: Stack, grid: Grid, top: Int, plan: Plan) -> Html {
   var max_rooms = 1
   for coming in hotel.nights { max_rooms = max(max_rooms, panel.peak(coming)) }
 
   panels_top = top + hotel_heading_height + own.height
   panels = List.filled_by(hotel.nights.size, at => {
-    panel.draw(hotel.nights[at], grid.frame(at, panels_top), horizon, max_rooms)
+    panel.draw(
+      hotel.nights[at],
+      grid.frame(at, panels_top),
+      plan.horizon,
+      max_rooms,
+      plan.shows_sizes,
+    )
   })
 
   """
@@ -97,6 +107,13 @@ fn section(hotel: HotelPace, own: Stack, grid: Grid, top: Int, horizon: Size) ->
 
 fn headline(hotel: HotelPace) -> Text {
   weak = hotel.nights.count(coming => coming.forecast?.outlook == :weak)
-  unknown = hotel.nights.count(coming => coming.forecast is none)
-  "{hotel.nights.size.with_noun("night", "nights")} · {weak} weak · {unknown} with no forecast"
+  sell_outs = hotel.nights.count(coming => coming.forecast?.outlook == :sell_out)
+  closed = hotel.nights.count(coming => coming.is_closed())
+  unknown = hotel.nights.count(coming => coming.forecast is none and not coming.is_closed())
+
+  var counts: List<Text> = [hotel.nights.size.with_noun("night", "nights"), "{weak} weak"]
+  if sell_outs > 0 { counts.push(sell_outs.with_noun("sell-out", "sell-outs")) }
+  if closed > 0 { counts.push("{closed} closed") }
+  counts.push("{unknown} with no forecast")
+  counts.join(" · ")
 }

@@ -298,8 +298,13 @@ fn expect_band(panel: Panel, night: Worked) {
 fn expect_forecast(panel: Panel, night: Worked) {
   held = night.so_far[0]
   made = night.figures else {
-    expect (panel.outlook(), panel.text("verdict end")) == ("unknown", "no forecast")
-    expect panel.text("note") == "{held} held · too few matches"
+    expect (panel.outlook(), panel.text("verdict end"), panel.text("note"))
+      == if night.size == 0 {
+        ("closed", "■ closed", "{held} held · no rooms for sale")
+      } else {
+        ("unknown", "no forecast", "{held} held · too few matches")
+      }
+
     expect not ["range", "ahead", "final", "likely"].any(mark => panel.has(mark))
     return
   }
@@ -323,6 +328,32 @@ fn expect_forecast(panel: Panel, night: Worked) {
   })
 }
 
+fn expect_size(panel: Panel, night: Worked) {
+  if night.size is none or night.size == 0 {
+    expect not panel.has("size") and not panel.has("occupancy")
+    return
+  }
+
+  size = night.size else panic("it's known")
+  expect panel.values("size") == [(night.days_left + night.so_far.size - 1, size), (0, size)]
+  expect panel.text("occupancy")
+    == "size {size}" + (night.occupancy().map(percent => " · occupancy {percent}") else "")
+
+  // The line is below the text, and isn't above the panel's scale.
+  expect panel.points("size").all(point => point.y >= 72.0)
+}
+
+fn expect_headline(headline: Str, nights: [Worked]) {
+  weak = nights.count(night => night.figures?.outlook == "WEAK")
+  full = nights.count(night => night.figures?.outlook == "sell-out")
+  closed = nights.count(night => night.size == 0)
+  unknown = nights.count(night => night.figures is none) - closed
+  kinds = " · {full.with_noun("sell-out", "sell-outs")} · {closed} closed"
+    .replace(" · 0 sell-outs", "")
+    .replace(" · 0 closed", "")
+  expect headline.ends_with(" · {weak} weak{kinds} · {unknown} with no forecast")
+}
+
 test "the chart, read by its axes, agrees with what's worked out by hand" (seed: u64)
     with scenarios {
   with_tool(() => {
@@ -331,15 +362,14 @@ test "the chart, read by its axes, agrees with what's worked out by hand" (seed:
     expect sections.map(section => section.name) == by_hand.hotels
     for section in sections {
       nights = chain.work_out(section.name)
-      weak = nights.count(night => night.figures?.outlook == "WEAK")
-      unknown = nights.count(night => night.figures is none)
-      expect section.headline.ends_with(" · {weak} weak · {unknown} with no forecast")
+      expect_headline(section.headline, nights)
       expect section.panels.size == nights.size
       for at, panel in section.panels {
         expect_labels(panel, nights[at])
         expect_curve(panel, nights[at])
         expect_band(panel, nights[at])
         expect_forecast(panel, nights[at])
+        expect_size(panel, nights[at])
       }
     }
   })
@@ -884,5 +914,24 @@ test "unknown hotels are warned of by name, after the holidays, even with --hote
         + unknown_hotel("Ritz")
         + "pace: Inn: the latest row is dated 2026-03-13, so the days since count as having no bookings\n"
         + overbooked(1, "2026-03-24")
+  })
+}
+
+test "the chart marks sell-outs and closed nights, and explains the size's line" with scenarios {
+  with_tool(() => {
+    size_rows = ["Inn,2026-03-24,10", "Inn,2026-03-26,12", "Inn,2026-03-27,0"]
+    expect run_sized(four_weekdays(), size_rows, "--nights 4 -o c.svg").exit_code == 0
+    svg = scenarios.read_file("c.svg") else panic("the chart was saved")
+    inn = read_chart.page(svg).sections[0]
+    expect inn.headline == "4 nights · 1 weak · 1 sell-out · 1 closed · 0 with no forecast"
+    expect inn.panels.map(panel => panel.outlook()) == ["sell_out", "normal", "weak", "closed"]
+    expect inn.panels[2].text("occupancy") == "size 12 · occupancy 66%"
+    expect inn.panels[3].values("today") == [(4, 14)]
+
+    // Without a rooms list, the chart has no trace of these.
+    plain = chart_with("--nights 4")
+    for part in [".sell_out .card", ".closed .card", `<path class="size"`, "The hotel’s size"] {
+      expect svg.contains(part) and not plain.contains(part)
+    }
   })
 }

@@ -12,30 +12,41 @@ pub data Frame { x: Int, y: Int, width: Int, height: Int }
 // About how wide a letter of a caption is, in pixels.
 const letter_width = 7
 
-pub fn draw(coming: ComingNight, frame: Frame, horizon: Size, max_rooms: Int) -> Html {
+pub fn draw(
+  coming: ComingNight,
+  frame: Frame,
+  horizon: Size,
+  max_rooms: Int,
+  shows_sizes: Bool,
+) -> Html {
   proved require fits(coming, max_rooms)
 
   plot = Plot {
     left: 38,
     right: frame.width - 42,
-    top: 56,
+    top: if shows_sizes { 72 } else { 56 },
     bottom: frame.height - 42,
     horizon,
     max_rooms,
   }
 
-  outlook: Str = coming.forecast?.outlook.name else "unknown"
+  outlook: Str = if coming.is_closed() {
+    "closed"
+  } else {
+    coming.forecast?.outlook.name else "unknown"
+  }
+
   ahead: Html = if coming.forecast is some(made) { forecast_marks(coming, made, plot) } else { "" }
   """
     <g class="night {outlook}" transform="translate({frame.x} {frame.y})">
     <title>{tooltip(coming)}</title>
     <rect class="card" width="{frame.width}" height="{frame.height}" rx="6"/>
     <text class="date" x="12" y="22">{wording.short_date(coming.night.date)}</text>
-    <text class="verdict end" x="{frame.width - 12}" y="22">{verdict(coming.forecast)}</text>
+    <text class="verdict end" x="{frame.width - 12}" y="22">{verdict(coming)}</text>
     <text class="note" x="12" y="40">{figures(coming)}</text>
     {plot.axes()}
     {band(coming, plot)}
-    {ahead}
+    {size_marks(coming, plot)}{ahead}
     <polyline class="held" points="{plot.line(coming.so_far, from: coming.days_left)}"/>
     <circle class="today" cx="{plot.x(coming.days_left)}" cy="{plot.y(coming.held_now())}" r="3"/>
     {caption(coming, frame)}
@@ -47,6 +58,7 @@ pub fn draw(coming: ComingNight, frame: Frame, horizon: Size, max_rooms: Int) ->
 // Whether all that `draw` plots for this night fits on a scale that ends at `max_rooms`.
 pub spec fn fits(coming: ComingNight, max_rooms: Int) -> Bool {
   match_curves = coming.matches.map(past => past.curve)
+  if coming.size is some(size) and size > max_rooms { return false }
   if any rooms in coming.so_far { rooms > max_rooms } { return false }
   if any curve in match_curves {
     any rooms in curve { rooms > max_rooms }
@@ -67,6 +79,7 @@ pub fn peak(coming: ComingNight) -> Int {
   claim fits(coming, result)
 
   var counts = coming.so_far + coming.matches.flat_map(past => past.curve)
+  if coming.size is some(size) { counts.push(size) }
   if coming.forecast is some(forecast) {
     counts += likely_path(coming) + [forecast.low, forecast.likely, forecast.high]
   }
@@ -96,6 +109,19 @@ fn band(coming: ComingNight, plot: Plot) -> Html {
     """
 }
 
+fn size_marks(coming: ComingNight, plot: Plot) -> Html {
+  proved require fits(coming, plot.max_rooms)
+
+  size = coming.size else return ""
+  if coming.is_closed() { return "" }
+  occupancy = coming.occupancy().map(percent => " · occupancy {percent}%") else ""
+  """
+    <line class="size" x1="{plot.left}" x2="{plot.right}" y1="{plot.y(size)}" y2="{plot.y(size)}"/>
+    <text class="occupancy" x="12" y="56">size {size}{occupancy}</text>
+
+    """
+}
+
 fn forecast_marks(coming: ComingNight, forecast: Forecast, plot: Plot) -> Html {
   proved require coming.forecast == forecast, fits(coming, plot.max_rooms)
 
@@ -109,8 +135,9 @@ fn forecast_marks(coming: ComingNight, forecast: Forecast, plot: Plot) -> Html {
     """
 }
 
-fn verdict(forecast: Forecast?) -> Str {
-  made = forecast else return "no forecast"
+fn verdict(coming: ComingNight) -> Str {
+  if coming.is_closed() { return "■ closed" }
+  made = coming.forecast else return "no forecast"
   match made.outlook {
     :weak => "▼ WEAK"
     :normal => ""
@@ -120,6 +147,7 @@ fn verdict(forecast: Forecast?) -> Str {
 }
 
 fn figures(coming: ComingNight) -> Text {
+  if coming.is_closed() { return "{coming.held_now()} held · no rooms for sale" }
   forecast = coming.forecast else return "{coming.held_now()} held · too few matches"
   "{coming.held_now()} held · likely {forecast.likely} · usual {forecast.usual}"
 }

@@ -17,7 +17,7 @@ fn tuesday() -> ComingNight {
 
 // A day is 100 pixels, leftward from x = 238, and a room is 10, upward from y = 156.
 fn drawn(coming: ComingNight) -> Text {
-  draw(coming, Frame { x: 0, y: 0, width: 280, height: 198 }, 2, 10).xml()
+  draw(coming, Frame { x: 0, y: 0, width: 280, height: 198 }, 2, 10, shows_sizes: false).xml()
 }
 
 test "the curve stops today, and the forecast carries it on over the band" {
@@ -90,4 +90,9 @@ test "the peak may be the band's, the curve's or the forecast's" {
   expect peak(ComingNight { ..tuesday(), so_far: [2, 30] }) == 30
   forecast = Forecast { likely: 12, low: 11, high: 13, usual: 8, outlook: :strong }
   expect peak(ComingNight { ..tuesday(), so_far: [9, 1], forecast }) == 13
+}
+
+test "the peak may be the size, but a small size hides no room that's held" {
+  expect peak(ComingNight { ..tuesday(), size: 40 }) == 40
+  expect peak(ComingNight { ..tuesday(), size: 8, so_far: [2, 30] }) == 30
 }
