@@ -76,7 +76,8 @@ None.
 - An open night of known size has a line at that size, within its panel's scale, and shows the size and any
   occupancy. Sell-outs and closed nights are marked in words and by color. A hotel's heading counts each
   kind if it has any, and doesn't count closed nights under "no forecast".
-- With `--rooms`, the legend explains the size's line, and nothing on the chart overlaps or is cut off.
+- With `--rooms`, the legend explains the size's line. So that they aren't cut off, long numbers get wider
+  margins, and a long hotel name or line of figures gets smaller letters.
 - Hotels, holidays, columns and events are named without regard to case, and "cancelled" is accepted.
   Reservation ids are exact, and each hotel has its own. Other columns and empty rows are ignored.
 - The files must be UTF-8. A column that's used may appear only once, and each row that isn't empty must

@@ -2,6 +2,7 @@
 import markup
 import unicode
 import ./banners { Stack }
+import ./lettering { Font }
 import ./pace { HotelPace, Plan }
 import ./panel { Frame }
 import ./warnings { Warnings }
@@ -19,6 +20,10 @@ const margin = 24
 const gap = 10
 const header_height = 116
 const hotel_heading_height = 52
+
+// A name may be all in the widest letters.
+const name_font = Font { size: 20, letter_percent: 105 }
+const headline_font = Font { size: 14, letter_percent: 55 }
 
 // `skipped` is the number of empty places before the first night.
 data Grid { columns: Int, skipped: Int, row_height: Int }
@@ -98,9 +103,14 @@ fn section(hotel: HotelPace, own: Stack, grid: Grid, top: Int, plan: Plan) -> Ht
     )
   })
 
+  // A rooms list can add to the counts, which leaves less room for the name.
+  counts = headline(hotel)
+  name = unicode.truncate(hotel.name, 100)
+  room = page_width - 2 * margin - 2 * gap - headline_font.width_of(counts)
+  heading: Html = if plan.shows_sizes { name_font.fitted(name, room) } else { "{name}" }
   """
-    <text class="hotel" x="{margin}" y="{top + 38}">{unicode.truncate(hotel.name, 100)}
-    <tspan class="lead" dx="10">{headline(hotel)}</tspan></text>
+    <text class="hotel" x="{margin}" y="{top + 38}">{heading}
+    <tspan class="lead" dx="10">{counts}</tspan></text>
     {own.markup}{panels}
     """
 }

@@ -935,3 +935,39 @@ test "the chart marks sell-outs and closed nights, and explains the size's line"
     }
   })
 }
+
+// Checks that the numbers around a plot stay inside its panel. A digit is 0.56 of its font's size,
+// and the rest of the note's letters average less than 0.4.
+fn expect_numbers_to_fit(panel: Panel) {
+  (note, font_size) = panel.note()
+  hundredths = note.char_list().sum(letter => if letter.is_digit() { 56 } else { 40 })
+  expect font_size >= 8 and 12 + hundredths * font_size / 100 < panel.width
+
+  axis = panel.points("grid")
+  for (rooms, _) in panel.room_ticks() { expect 5.0 + 5.6 * F64("{rooms}".size) < axis[0].x }
+  if panel.has("likely") {
+    expect axis[1].x + 7.0 + 6.72 * F64(panel.text("likely").size) < F64(panel.width)
+  }
+}
+
+test "with a rooms list, the longest numbers and the widest name stay in their places"
+    with scenarios {
+  with_tool(() => {
+    name = "W".repeat(100)
+    size = each(999, 9_999, 99_999, 999_999, 1_000_000)
+    tuesdays: List<Str> = ["2026-03-03", "2026-03-10", "2026-03-17", "2026-03-24"]
+    rows = sales(name, tuesdays.map(night => (night, size, size)))
+    size_rows: List<Text> = ["{name},2026-01-01,{size}", "{name},2026-03-27,0"]
+    expect run_sized(rows, size_rows, "--nights 8 -o c.svg").exit_code == 0
+
+    page = read_chart.page(scenarios.read_file("c.svg") else panic("the chart was saved"))
+    section = page.sections[0]
+    expect section.headline == "8 nights · 0 weak · 1 sell-out · 5 closed · 0 with no forecast"
+    for panel in section.panels { expect_numbers_to_fit(panel) }
+
+    // A bold W is 0.95 of its font's size, and the counts take about 7 pixels a letter.
+    (words, font_size) = read_chart.lettering(section.name, 20)
+    expect words == name and font_size >= 10
+    expect 24 + 95 * font_size + 16 + 7 * section.headline.char_count() < page.width
+  })
+}

@@ -2,6 +2,7 @@
 import markup
 import unicode
 import ./forecasts { Forecast }
+import ./lettering { Font }
 import ./pace { ComingNight }
 import ./plot { Plot }
 import ./spread { Spread }
@@ -12,6 +13,8 @@ pub data Frame { x: Int, y: Int, width: Int, height: Int }
 // About how wide a letter of a caption is, in pixels.
 const letter_width = 7
 
+const note_font = Font { size: 12, letter_percent: 50 }
+
 pub fn draw(
   coming: ComingNight,
   frame: Frame,
@@ -21,14 +24,9 @@ pub fn draw(
 ) -> Html {
   proved require fits(coming, max_rooms)
 
-  plot = Plot {
-    left: 38,
-    right: frame.width - 42,
-    top: if shows_sizes { 72 } else { 56 },
-    bottom: frame.height - 42,
-    horizon,
-    max_rooms,
-  }
+  plot = plot_in(frame, horizon, max_rooms, shows_sizes)
+  note = figures(coming)
+  fitted_note: Html = if shows_sizes { note_font.fitted(note, frame.width - 24) } else { "{note}" }
 
   outlook: Str = if coming.is_closed() {
     "closed"
@@ -43,7 +41,7 @@ pub fn draw(
     <rect class="card" width="{frame.width}" height="{frame.height}" rx="6"/>
     <text class="date" x="12" y="22">{wording.short_date(coming.night.date)}</text>
     <text class="verdict end" x="{frame.width - 12}" y="22">{verdict(coming)}</text>
-    <text class="note" x="12" y="40">{figures(coming)}</text>
+    <text class="note" x="12" y="40">{fitted_note}</text>
     {plot.axes()}
     {band(coming, plot)}
     {size_marks(coming, plot)}{ahead}
@@ -53,6 +51,24 @@ pub fn draw(
     </g>
 
     """
+}
+
+fn plot_in(frame: Frame, horizon: Size, max_rooms: Int, shows_sizes: Bool) -> Plot {
+  plain = Plot {
+    left: 38,
+    right: frame.width - 42,
+    top: 56,
+    bottom: frame.height - 42,
+    horizon,
+    max_rooms,
+  }
+
+  if not shows_sizes { return plain }
+
+  // The size has a line of text above the plot. It may also stretch the scale to a million, so the
+  // labels on either side get more room for each digit after the fourth.
+  extra = letter_width * max("{max_rooms}".size - 4, 0)
+  Plot { ..plain, left: plain.left + extra, right: plain.right - extra, top: 72 }
 }
 
 // Whether all that `draw` plots for this night fits on a scale that ends at `max_rooms`.

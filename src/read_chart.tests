@@ -41,7 +41,7 @@ pub fn page(svg: Str) -> Page {
     banners: banners(svg.cut_text(`<text class="hotel"`).0),
     sections: pieces(svg, `<text class="hotel"`).map(source => Section {
       name: between(source, ">", "\n"),
-      headline: between(after(source, "<tspan"), ">", "<"),
+      headline: between(after(source, `<tspan class="lead"`), ">", "<"),
       y: whole(attribute(source, "y")),
       banners: banners(source),
       panels: pieces(source, `<g class="night `).map(each => panel(each)),
@@ -96,6 +96,14 @@ pub fn Panel.drawing(self) -> Text { between(@source, ">", "</g>") }
 pub fn Panel.has(self, class: Str) -> Bool { @source.contains("class=\"{class}\"") }
 fn Panel.element(self, class: Str) -> Text { after(@source, "class=\"{class}\"") }
 pub fn Panel.text(self, class: Str) -> Text { between(@element(class), ">", "<") }
+
+// The words of a line of text, and their font size, which is `usual` unless they were made smaller.
+pub fn lettering(source: Str, usual: Int) -> (Text, Int) {
+  if not source.starts_with("<tspan") { return (source, usual) }
+  (between(source, ">", "<"), whole(attribute(source, "font-size")))
+}
+
+pub fn Panel.note(self) -> (Text, Int) { lettering(between(@element("note"), ">", "</text>"), 12) }
 
 // The points of a line, an area or a dot, in pixels from the panel's corner.
 pub fn Panel.points(self, class: Str) -> List<Point> {
