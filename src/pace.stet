@@ -4,7 +4,7 @@ import ./curves { Curve }
 import ./forecasts { Forecast, Policy }
 import ./holidays { Calendar, Night }
 import ./ledger { Hotel }
-import ./matching { SeasonDays, are_alike, resembles, suits_size }
+import ./matching { SeasonDays, are_alike, are_comparable, resembles, suits_size }
 import ./reservations { held }
 import ./sizes { RoomsForSale, Sizes }
 
@@ -61,6 +61,7 @@ pub fn of_hotel(hotel: Hotel, sizes: Sizes, calendar: Calendar, plan: Plan) -> H
       and coming.night.date.day_number() == plan.as_of.day_number() + at + 1
   }
 
+  claim every coming in result.nights { coming.size == sizes.on(coming.night.date.day_number()) }
   claim every coming in result.nights { is_counted_so_far(hotel, coming, plan) }
   claim every coming in result.nights { has_its_own_forecast(coming, plan.policy) }
 
@@ -68,19 +69,35 @@ pub fn of_hotel(hotel: Hotel, sizes: Sizes, calendar: Calendar, plan: Plan) -> H
     every past in coming.matches {
       is_over_and_counted(hotel, past, plan)
         and is_on_record(hotel, past.night.date.day_number(), plan)
-        and are_alike(coming.night, past.night, plan.season_days)
+        and are_matched(coming.night, past.night, sizes, plan)
     }
   }
 
   // No match is missed, and none is counted twice.
   claim every coming in result.nights {
-    has_every_match(coming.matches, coming.night, hotel, calendar, plan)
+    has_every_match(coming.matches, coming.night, hotel, sizes, calendar, plan)
       and is_in_date_order(coming.matches)
   }
 
   // No night has its holidays dropped, which would make it pass for an ordinary one.
   claim every coming in result.nights {
     calendar.lists(coming.night) and every past in coming.matches { calendar.lists(past.night) }
+  }
+
+  // No forecast counts on a room that isn't for sale.
+  claim every coming in result.nights {
+    if coming.forecast is some(made) and coming.size is some(size) {
+      [made.likely, made.low, made.high, made.usual].all(rooms => rooms <= size)
+    }
+  }
+
+  // A closed night gets no forecast, and never passes for a night that sold nothing.
+  claim every coming in result.nights {
+    if coming.size == 0 { coming.forecast is none }
+  }
+
+  claim every coming in result.nights {
+    every past in coming.matches { sizes.on(past.night.date.day_number()) != 0 }
   }
 
   nights = List.filled_by(plan.nights, at => {
@@ -144,17 +161,23 @@ spec fn is_on_record(hotel: Hotel, day: Int, plan: Plan) -> Bool {
   has_opened(hotel, day) and day <= plan.as_of.day_number()
 }
 
+spec fn are_matched(night: Night, other: Night, sizes: Sizes, plan: Plan) -> Bool {
+  are_alike(night, other, plan.season_days)
+    and are_comparable(sizes.on(night.date.day_number()), sizes.on(other.date.day_number()))
+}
+
 spec fn has_every_match(
   found: [Frozen<PastNight>],
   night: Night,
   hotel: Hotel,
+  sizes: Sizes,
   calendar: Calendar,
   plan: Plan,
 ) -> Bool {
   every other: Night {
     if calendar.lists(other)
         and is_on_record(hotel, other.date.day_number(), plan)
-        and are_alike(night, other, plan.season_days) {
+        and are_matched(night, other, sizes, plan) {
       any past in found { past.night == other }
     }
   }
@@ -189,7 +212,11 @@ fn past_nights(
       and calendar.lists(past.night)
   }
 
-  claim every night in wanted { has_every_match(result, night, hotel, calendar, plan) }
+  // With no sizes, no night is left out for its size.
+  claim every night in wanted {
+    has_every_match(result, night, hotel, Sizes {}, calendar, plan)
+  }
+
   claim is_in_date_order(result)
 
   nights = like_nights(hotel, calendar, wanted, plan)
@@ -245,6 +272,7 @@ fn compare(
   plan: Plan,
 ) -> ComingNight {
   claim if is_in_date_order(history) { is_in_date_order(result.matches) }
+  claim if result.size == 0 { result.matches.size == 0 and result.forecast is none }
 
   days_left: Days = time.days_between(plan.as_of, night.date)
   size = sizes.on(night.date.day_number())
@@ -261,6 +289,8 @@ fn compare(
 }
 
 fn is_match(night: Night, other: Night, sizes: Sizes, plan: Plan) -> Bool {
+  claim result == are_matched(night, other, sizes, plan)
+
   resembles(night, other, plan.season_days)
     and suits_size(sizes.on(night.date.day_number()), sizes.on(other.date.day_number()))
 }
@@ -295,7 +325,15 @@ pub proof fn selling_less_never_looks_safer(
 
   if of_hotel(quiet, sizes, calendar, plan) returns worse
       and of_hotel(busy, sizes, calendar, plan) returns better {
-    same_past_gives_same_matches(quiet, busy, calendar, plan, worse.nights[at], better.nights[at])
+    same_past_gives_same_matches(
+      quiet,
+      busy,
+      sizes,
+      calendar,
+      plan,
+      worse.nights[at],
+      better.nights[at],
+    )
   }
 }
 
@@ -339,6 +377,14 @@ pub proof fn day_use_changes_nothing(
 
   if of_hotel(hotel, sizes, calendar, plan) returns before
       and of_hotel(fuller, sizes, calendar, plan) returns after {
-    same_past_gives_same_matches(hotel, fuller, calendar, plan, before.nights[at], after.nights[at])
+    same_past_gives_same_matches(
+      hotel,
+      fuller,
+      sizes,
+      calendar,
+      plan,
+      before.nights[at],
+      after.nights[at],
+    )
   }
 }

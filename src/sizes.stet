@@ -27,9 +27,52 @@ pub fn RoomsList.empty() -> RoomsList { RoomsList { by_key: Map() } }
 
 pub fn parse(text: Str) -> RoomsList { RoomsList.of(sheet.rows<Entry>(text)) }
 
+spec fn is_row_for(row: Row<Entry>, key: Text, from: Int) -> Bool {
+  unicode.name_key(row.record.hotel) == key and row.record.from.day_number() == from
+}
+
+spec fn steps_for(by_key: Map<Text, Listing>, key: Text) -> [Step] {
+  listing = by_key.get(key) else return []
+  listing.steps
+}
+
+// Whether each hotel has a step for each of its rows, and no other.
+spec fn has_just_these(by_key: Map<Text, Listing>, rows: [Row<Entry>]) -> Bool {
+  every key: Text {
+    every step: Step {
+      steps_for(by_key, key).has(step) == any row in rows {
+        is_row_for(row, key, step.from) and row.record.rooms == step.rooms
+      }
+    }
+  }
+}
+
+// Whether every size is in range, and no hotel has two rows for one date.
+spec fn are_valid(rows: [Row<Entry>]) -> Bool {
+  every at, row in rows {
+    0 <= row.record.rooms <= 1_000_000 and every earlier in 0..at {
+      not is_row_for(
+        rows[earlier],
+        unicode.name_key(row.record.hotel),
+        row.record.from.day_number(),
+      )
+    }
+  }
+}
+
 fn RoomsList.of(rows: [Row<Entry>]) -> RoomsList {
+  claim succeeds == are_valid(rows)
+  claim if succeeds { has_just_these(result.by_key, rows) }
+
   var by_key = Map<Text, Listing>(), seen = Set<(Text, Int)>()
-  for row in rows {
+  for at, row in rows {
+    invariant are_valid(rows[..at]) and has_just_these(by_key, rows[..at])
+    invariant every key: Text {
+      every from: Int {
+        seen.has((key, from)) == any done in rows[..at] { is_row_for(done, key, from) }
+      }
+    }
+
     Row { line, record: entry } = row
     rooms = RoomsForSale.of(entry.rooms)
       else fail BadRow { line, message: "rooms: must be from 0 to 1,000,000" }
@@ -47,6 +90,8 @@ fn RoomsList.of(rows: [Row<Entry>]) -> RoomsList {
 }
 
 pub fn RoomsList.sizes_of(self, hotel: Str) -> Sizes {
+  claim is_permutation(result.steps, steps_for(@by_key, unicode.name_key(hotel)))
+
   listing = @by_key.get(unicode.name_key(hotel)) else return Sizes {}
   Sizes { steps: listing.steps.sorted_by(step => step.from) }
 }
@@ -58,6 +103,15 @@ pub fn RoomsList.names_not_in(self, hotels: [Text]) -> List<Text> {
 }
 
 pub fn Sizes.on(self, night: Int) -> RoomsForSale? {
+  claim (result is none) == every step in @steps { step.from > night }
+  claim if result is some(rooms) {
+    any latest in @steps {
+      latest.rooms == rooms
+        and latest.from <= night
+        and every step in @steps { step.from <= latest.from or step.from > night }
+    }
+  }
+
   begun = @steps.partition_point(step => step.from <= night)
   if begun == 0 { none } else { @steps[begun - 1].rooms }
 }

@@ -17,16 +17,17 @@ proof fn same_past_opens_together(a: Hotel, b: Hotel, plan: Plan, day: Int) {
 
 spec fn has_exactly_its_matches(
   hotel: Hotel,
+  sizes: Sizes,
   calendar: Calendar,
   plan: Plan,
   coming: ComingNight,
 ) -> Bool {
-  has_every_match(coming.matches, coming.night, hotel, calendar, plan)
+  has_every_match(coming.matches, coming.night, hotel, sizes, calendar, plan)
     and is_in_date_order(coming.matches)
     and every past in coming.matches {
       is_over_and_counted(hotel, past, plan)
         and is_on_record(hotel, past.night.date.day_number(), plan)
-        and are_alike(coming.night, past.night, plan.season_days)
+        and are_matched(coming.night, past.night, sizes, plan)
         and calendar.lists(past.night)
     }
 }
@@ -34,14 +35,15 @@ spec fn has_exactly_its_matches(
 proof fn same_past_shares_matches(
   a: Hotel,
   b: Hotel,
+  sizes: Sizes,
   calendar: Calendar,
   plan: Plan,
   ours: ComingNight,
   theirs: ComingNight,
 ) {
   require have_the_same_past(a, b, plan), ours.night == theirs.night
-  require has_exactly_its_matches(a, calendar, plan, ours),
-    has_exactly_its_matches(b, calendar, plan, theirs)
+  require has_exactly_its_matches(a, sizes, calendar, plan, ours),
+    has_exactly_its_matches(b, sizes, calendar, plan, theirs)
   claim every past in ours.matches { theirs.matches.has(past) } by {
     same_past_opens_together(a, b, plan, past.night.date.day_number())
     prove any other in theirs.matches { other.night == past.night }
@@ -51,19 +53,20 @@ proof fn same_past_shares_matches(
 proof fn same_past_gives_same_matches(
   a: Hotel,
   b: Hotel,
+  sizes: Sizes,
   calendar: Calendar,
   plan: Plan,
   ours: ComingNight,
   theirs: ComingNight,
 ) {
   require have_the_same_past(a, b, plan), ours.night == theirs.night
-  require has_exactly_its_matches(a, calendar, plan, ours),
-    has_exactly_its_matches(b, calendar, plan, theirs)
+  require has_exactly_its_matches(a, sizes, calendar, plan, ours),
+    has_exactly_its_matches(b, sizes, calendar, plan, theirs)
   claim ours.matches == theirs.matches
 
   // Each hotel has all of the other's matches.
-  same_past_shares_matches(a, b, calendar, plan, ours, theirs)
-  same_past_shares_matches(b, a, calendar, plan, theirs, ours)
+  same_past_shares_matches(a, b, sizes, calendar, plan, ours, theirs)
+  same_past_shares_matches(b, a, sizes, calendar, plan, theirs, ours)
 
   // Two lists in date order with the same members are the same list.
   same_members_sorted(
