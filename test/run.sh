@@ -29,6 +29,18 @@ test "$(grep -Ec ' 2 +no forecast +Diwali' table)" = 10
 test "$(grep -c 'class="night ' chart.svg)" = 280
 test "$(grep -c 'class="likely"' chart.svg)" = 270
 
+# With a rooms list that has a row for every night, latest first, the closed Sundays of H0 get no
+# forecast. The other hotels have 75 rooms, so they sell out and are overbooked.
+awk -F, '$3 == "booked" && $4 == $5 { print $1 "," $5 "," ($1 == "H0" ? ++night % 7 == 1 ? 0 : 160 : 75) }' \
+  reservations.csv | sort -r | (echo hotel,from,rooms; cat) > rooms.csv
+"$PROGRAM" reservations.csv holidays.csv --rooms rooms.csv --as-of 2023-11-01 -o chart.svg > table 2> errors
+
+grep -Eq '^H0 +Sat 2023-11-11 +90 +80 +80-80 +80 +160 +50% ' table
+test "$(grep -Ec '^H0 +Sun .* 0 +- +0 +closed' table)" = 4
+test "$(grep -Ec ' 75 +75-75 +75 +75 +100% +[0-9]+ +sell-out' table)" = 243
+test "$(grep -c 'more rooms are held than are for sale' errors)" = 10
+test "$(grep -c '<line class="size"' chart.svg)" = 276
+
 # A table that can't be written is reported by the exit code.
 if [ -w /dev/full ]; then
   head -n 100 reservations.csv > few.csv
