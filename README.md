@@ -9,10 +9,13 @@ saves an SVG calendar that shows each night's curve over its matches' band, with
     stet build -o tmp/pace
     stet build demo/invent.stet --dev -o tmp/invent
     tmp/invent > tmp/reservations.csv
-    tmp/pace tmp/reservations.csv demo/holidays.csv -o tmp/pace.svg
+    tmp/pace tmp/reservations.csv demo/holidays.csv --rooms demo/rooms.csv -o tmp/pace.svg
 
-Open tmp/pace.svg in a browser. Weak nights are red, and pointing at a night lists its matches. This
-takes a closer look at one hotel, as it stood on an earlier day:
+Open tmp/pace.svg in a browser. Weak nights are red, sell-outs have a green panel and closed nights a
+gray one. Pointing at a night lists its matches. In this rooms list, Central Hotel is cut to 140 rooms for a
+week. Harbor Inn closes for two nights that already have guests, so it gets a warning.
+
+This takes a closer look at one hotel, as it stood on an earlier day:
 
     tmp/pace tmp/reservations.csv demo/holidays.csv --hotel "Harbor Inn" --as-of 2025-04-16 --nights 4 -o tmp/easter.svg
 
@@ -36,7 +39,7 @@ first, the earlier change wins, with no warning. The counts are then wrong, and 
 compared with the wrong stay.
 
 The holidays have a row for each night. List the past years too, under the same name, since a night
-that isn't listed is ordinary. Fixed holidays, fairs and closures can go in the same list.
+that isn't listed is ordinary. Fixed holidays and fairs can go in the same list.
 
     date,holiday
     2025-04-18,Easter
@@ -48,16 +51,31 @@ A long holiday is matched night by night, so list the same span in each year. If
 earlier, each of its nights is paired with the wrong one, such as a Thursday with Good Fridays. That can
 give a false WEAK or hide a real one, with no warning. A night that only some years have gets fewer matches.
 
+The rooms list (`--rooms`) is optional. A row gives a hotel's size from that night until its next row by
+date, and 0 means closed. Before a hotel's first row, its size is unknown.
+
+    hotel,from,rooms
+    Harbor Inn,2022-01-01,120
+    Harbor Inn,2025-03-10,0
+    Harbor Inn,2025-05-12,120
+
+A hotel that grows by more than a third loses its earlier matches, unless its earlier size is left out of
+the list. A night of unknown size is never left out as a match, so do that only if those nights weren't closed.
+
 ## What it shows
 
 - **held**: the rooms held at the end of the latest row's day, or of `--as-of`.
 - **matches**: the hotel's past nights on the same holiday. For an ordinary night, they are the
-  ordinary nights on its weekday within 21 days of its date, in any year (`--season`).
+  ordinary nights on its weekday within 21 days of its date, in any year (`--season`). A past night is left
+  out if its size was less than three quarters of the coming night's, as a closed one's always is.
 - **likely**: what's held, plus the median of what the matches went on to gain or lose from the same
   number of days out. **range** uses the worst and the best of them. With fewer than 3 matches there's
-  no forecast (`--min-matches`). It doesn't know a hotel's size, so a count above that means a sell-out.
+  no forecast (`--min-matches`).
 - **usual**: the matches' median final count.
-- **outlook**: WEAK or strong if likely is more than 15% below or above usual (`--margin`).
+- **size** and **occupancy**, with `--rooms`: the night's size, which is a line on the chart, and likely as a
+  percentage of it. Likely, range and usual are capped at the size. Held, the curves and the band aren't.
+- **outlook**: sell-out if likely equals the size. Otherwise WEAK or strong if likely is more than 15% below
+  or above usual (`--margin`). A closed night reads closed, and has no matches and no forecast.
 
 Missing rows look like nights that didn't sell, which can hide a weak night or invent one. So it warns if
 a hotel's rows stop early, or if its matches come from a long stretch with no new stays. Check the rows
@@ -65,6 +83,9 @@ before you trust that hotel's forecasts.
 
 It also warns if a holiday was listed about a year before a coming night (320 to 400 days), and isn't
 listed again within 400 days. A one-off event gets that warning too, and a missing past year gets none.
+
+With a rooms list, it warns if a coming night holds more rooms than are for sale, and if a listed hotel has
+no reservations, since its name may be misspelled.
 
 The warnings go to standard error, and are on the chart too.
 
@@ -76,36 +97,41 @@ Proved, of the rows once they have been read:
 - A history that can't have happened is refused, and a cancellation never frees a room or a night that its
   row leaves out. A history is refused only if it can't have happened, or is canceled in part.
 - Every listed holiday is on its date, no other is, and a long holiday's nights are numbered from its first.
+- A rooms list is refused exactly when a size is out of range, or a hotel has two rows for one date. Otherwise
+  a hotel's size on any night is that of its own latest row by then, and is unknown before its first.
 
-Proved, of one hotel's reservations and the holidays:
+Proved, of one hotel's reservations and sizes, and the holidays:
 - Every point of every curve is exactly the rooms held on that day. A later change or cancellation
   doesn't alter it.
 - A night's matches are exactly the nights like it that are over and on the hotel's record, each once.
   For a holiday, those are the same night of the same holiday. For an ordinary night, they are the ordinary
   nights of its weekday and season. The record runs from the first night that ended with a room held, or
-  from `--history-from` if that's later, up to the as-of day.
+  from `--history-from` if that's later, up to the as-of day. A night of less than three quarters of the
+  size is left out, where both sizes are known.
+- A closed night is never a match, and never gets a forecast.
 - A night has no forecast exactly when it has too few matches. Otherwise likely, range, usual and outlook
-  are as described above, from that night's own rooms, days left and matches. No forecast is below 0.
-- If the nights that are over sold the same, a night with fewer rooms held never gets a higher forecast
-  or a better outlook, and doesn't lose its forecast.
+  are as described above, from that night's own rooms, days left, size and matches. No likely count,
+  range or usual is above the size, and no likely count or range is below 0.
+- If the sizes are the same and the nights that are over sold the same, a night with fewer rooms held never
+  gets a higher forecast or a better outlook, and doesn't lose its forecast.
 - Adding a reservation that's only ever for day use changes no count, match or forecast, as seen from the
   same as-of day.
-- No count on the chart is larger than its panel's scale.
+- No count or size on the chart is larger than its panel's scale.
 
 Those proofs are about the rows as they're given. They can't tell that a row is missing or misdated.
 
 Only tested:
 - Reading CSV, dates and options, accepting every valid row, and ignoring the case of names.
-- The steps that join the proved parts: collecting the reservations into hotels, `--hotel`, and the default
-  as-of day.
+- The steps that join the proved parts: collecting the reservations into hotels, giving each hotel its own
+  sizes, `--hotel`, and the default as-of day.
 - Refusing a partial cancellation of a day-use stay, which has no nights for the proof to speak of.
-- The table, the warnings, the exit codes, and the rest of the chart: its layout, and which count goes where.
+- Occupancy, the table, the warnings, the exit codes, and the rest of the chart: its layout, and which count goes where.
 - That the chart has just the warnings that are printed, and that they fit, going by their letters' usual widths.
 - That comparing the nights doesn't take far longer than reading the rows.
 
-To cover those, tests run the whole command on invented chains. They compare the table, the hotels' and
-holidays' warnings, and the chart as read by its own axes, with a slow version that shares no code
-with the program (src/by_hand.tests).
+To cover those, tests run the whole command on invented chains. They compare the table, the warnings about
+hotels, holidays and the rooms list, and the chart as read by its own axes, with a slow version that
+shares no code with the program (src/by_hand.tests).
 
 Checked at run time: that sums don't overflow and indexes are in range. The proofs are about runs that
 finish, and don't rule out a stop at one of those checks.
