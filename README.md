@@ -60,7 +60,8 @@ date, and 0 means closed. Before a hotel's first row, its size is unknown.
     Harbor Inn,2025-05-12,120
 
 A hotel that grows by more than a third loses its earlier matches, unless its earlier size is left out of
-the list. A night of unknown size is never left out as a match, so do that only if those nights weren't closed.
+the list. A night of unknown size is never left out as a match, so do that only if those nights
+weren't closed.
 
 ## What it shows
 
@@ -125,7 +126,8 @@ Only tested:
 - The steps that join the proved parts: collecting the reservations into hotels, giving each hotel its own
   sizes, `--hotel`, and the default as-of day.
 - Refusing a partial cancellation of a day-use stay, which has no nights for the proof to speak of.
-- Occupancy, the table, the warnings, the exit codes, and the rest of the chart: its layout, and which count goes where.
+- Occupancy, the table, the warnings, the exit codes, and the rest of the chart: its layout, and which
+  count goes where.
 - That the chart has just the warnings that are printed, and that they fit, going by their letters' usual widths.
 - That comparing the nights doesn't take far longer than reading the rows.
 
