@@ -1,7 +1,11 @@
 # Notes
 
 ## Open questions
-None.
+- Should `--last-year` be an exception to rules 2 and 3? Its ticket asks for the night 364 days earlier,
+  which would set Easter beside an ordinary night, or an ordinary night beside Easter. The ticket doesn't
+  name those rules, so they stand: a holiday gets last year's same holiday, and an ordinary night gets `-` if
+  the night 364 days earlier was a holiday or is out of its season. That night's date is a day or two
+  off, so `--season 0` gives `-` for every ordinary night, and `--season 1` does so across a leap day.
 
 ## Rules that must always hold
 1. A curve counts exactly the rooms held on that day, including those changed or canceled later.
@@ -15,6 +19,8 @@ None.
 9. Adding a day-use booking, dated by the as-of day, to a hotel's rows changes no count, match or forecast.
 10. No likely count, range or usual is above the night's size, yet every curve counts every room held.
 11. A closed night is never a match, and never gets a forecast.
+12. Last year's figures and curve count exactly the rooms held on those days.
+13. `--last-year` changes no match, forecast, outlook or warning.
 
 ## Other rules
 - A forecast needs three matches, and a season is the 21 days on either side of the night's date, in any
@@ -34,6 +40,12 @@ None.
 - The chart's dashed path to the likely count is a forecast, so it's capped too. It still begins at all the
   rooms that are held today.
 - Occupancy is likely as a percentage of the size, rounded down.
+- For an ordinary night, last year's is 364 days earlier, if that's an ordinary night in its season. For a
+  holiday, it's the same night of the same holiday that's nearest to 364 days earlier, and less than 182 days
+  from there. Of two that are as near, it's the earlier. On a night with two holidays, either will do.
+- There's no night to compare with if either night is closed, or if last year's isn't over, is before the
+  hotel's records or is before `--history-from`. No other night stands in for it. Other differences in size
+  and the number of matches don't matter, and last year's figures are never capped.
 - A canceled reservation can be reinstated only under a new id.
 - Dates in a row that share a holiday's name are matched night by night, the second with earlier second nights.
 - Days left are counted to each night of a stay, and not to the stay's first night.
@@ -76,8 +88,11 @@ None.
 - An open night of known size has a line at that size, within its panel's scale, and shows the size and any
   occupancy. Sell-outs and closed nights are marked in words and by color. A hotel's heading counts each
   kind if it has any, and doesn't count closed nights under "no forecast".
-- With `--rooms`, the legend explains the size's line. So that they aren't cut off, long numbers get wider
-  margins, and a long hotel name or line of figures gets smaller letters.
+- A night with last year's figures has that night's whole curve as a thin line, within its panel's scale.
+  Its tooltip has that night's date, before the matches.
+- With `--rooms`, the legend explains the size's line, and with `--last-year`, last year's. With either, so
+  that they aren't cut off, long numbers get wider margins, and a long hotel name or line of figures gets
+  smaller letters.
 - Hotels, holidays, columns and events are named without regard to case, and "cancelled" is accepted.
   Reservation ids are exact, and each hotel has its own. Other columns and empty rows are ignored.
 - The files must be UTF-8. A column that's used may appear only once, and each row that isn't empty must
