@@ -21,6 +21,7 @@ pub data Chain {
   season: Int,
   min_matches: Int,
   margin: Int,
+  last_year: Bool,
 }
 
 pub data Figures { likely: Int, low: Int, high: Int, usual: Int, outlook: Text }
@@ -33,6 +34,7 @@ pub data Worked {
   days_left: Int,
   so_far: List<Int>,
   matches: List<(Date, List<Int>)>,
+  last_year: (Date, List<Int>)?,
   figures: Figures?,
   holiday: Text,
 }
@@ -101,6 +103,7 @@ pub fn invent(edit rng: Rng) -> Chain {
     min_matches: 1 + rng.below(4),
     margin: rng.below(60),
     sizes: if rng.chance(0.6) { some_sizes(edit rng, as_of) } else { none },
+    last_year: rng.chance(0.6),
   }
 }
 
@@ -170,8 +173,9 @@ pub fn Chain.sizes_file(self) -> Text {
 pub fn Chain.options(self) -> Text {
   rooms = if @sizes is none { "" } else { " --rooms sizes" }
   history = if @history_from is some(day) { " --history-from {date(day)}" } else { "" }
+  last_year = if @last_year { " --last-year" } else { "" }
   "--as-of {date(@as_of)} --nights {@nights} --days {@days} --season {@season}"
-    + " --min-matches {@min_matches} --margin {@margin}{history}{rooms}"
+    + " --min-matches {@min_matches} --margin {@margin}{history}{rooms}{last_year}"
 }
 
 fn Chain.size_on(self, hotel: Str, night: Int) -> Int? {
@@ -240,6 +244,21 @@ fn Chain.nights_on_record(self, hotel: Str) -> List<Int> {
     .filter(day => day >= (@history_from else day))
 }
 
+// The night to show as last year's, if there's one to compare with.
+fn Chain.year_before(self, hotel: Str, night: Int, on_record: [Int]) -> Int? {
+  if not @last_year { return none }
+  usual = night - 364
+  choices: List<Int> = if @holidays_on(night).is_empty() {
+    [usual]
+  } else {
+    @holidays.map(listed => listed.0).filter(day => (day - usual).abs() < 182)
+  }
+
+  past = try choices.filter(day => @is_match(night, day)).min_by(day => ((day - usual).abs(), day))
+  is_closed = [night, past].any(day => @size_on(hotel, day) == 0)
+  if on_record.has(past) and not is_closed { past } else { none }
+}
+
 // Drops the lowest and the highest count until one or two are left.
 pub fn median(counts: [Int]) -> Int {
   var left = counts.sorted()
@@ -283,6 +302,8 @@ pub fn Chain.work_out(self, hotel: Str) -> List<Worked> {
       figures: @figures(so_far[0], days_left, matches.map(past => past.1), size),
       so_far,
       matches,
+      last_year: @year_before(hotel, night, on_record)
+        .map(past => (date(past), @curve(hotel, past))),
       holiday: @holidays_on(night).join(" + "),
     }
   })
@@ -300,6 +321,14 @@ pub fn Worked.occupancy(self) -> Text? {
   "{percent}%"
 }
 
+// The cells ly-held, ahead and ly-final.
+fn Worked.beside_last_year(self) -> Text {
+  (_, curve) = @last_year else return "- - -"
+  (now, then) = (@so_far[0], curve[@days_left])
+  ahead = if now == then { "0" } else if now > then { "+{now - then}" } else { "-{then - now}" }
+  "{then} {ahead} {curve[0]}"
+}
+
 // The night's line in the table, with single spaces.
 pub fn Chain.line(self, night: Worked) -> Text {
   size = night.size.map(rooms => "{rooms}") else "-"
@@ -311,7 +340,8 @@ pub fn Chain.line(self, night: Worked) -> Text {
     none => "- - -{sized} {night.matches.size} no forecast"
   }
 
-  "{night.hotel} {weekday(night.date)} {night.date} {night.so_far[0]} {rest} {night.holiday}".trim()
+  held = "{night.so_far[0]}" + if @last_year { " {night.beside_last_year()}" } else { "" }
+  "{night.hotel} {weekday(night.date)} {night.date} {held} {rest} {night.holiday}".trim()
 }
 
 // The warning that the hotel's rows stop before the as-of day, if they do.

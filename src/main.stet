@@ -30,6 +30,7 @@ data Options {
   season: SeasonDays = 21,      // how many days a season reaches on either side of a date
   min_matches: MinMatches = 3,  // the fewest matches that give a forecast
   margin: Percent = 15,         // how far from usual a night may be before it's weak or strong
+  last_year: Bool,              // also show each night beside last year's
 }
 
 Options is cli.Cli {
@@ -73,6 +74,7 @@ fn Options.plan(self, last_day: Date) -> Plan {
     season_days: @season,
     policy: Policy { min_matches: @min_matches, margin: @margin },
     shows_sizes: @rooms is not none,
+    shows_last_year: @last_year,
   }
 }
 

@@ -3,6 +3,7 @@ import time { Date, DayNumber }
 import ./curves { Curve }
 import ./forecasts { Forecast, Policy }
 import ./holidays { Calendar, Night }
+import ./last_year
 import ./ledger { Hotel }
 import ./matching { SeasonDays, are_alike, are_comparable, resembles, suits_size }
 import ./reservations { held }
@@ -23,12 +24,14 @@ pub data Plan {
   season_days: SeasonDays,
   policy: Policy,
   shows_sizes: Bool = false,
+  shows_last_year: Bool = false,
 } where nights <= horizon, as_of.plus_days(nights) is not none
 
 pub data PastNight { night: Night, curve: Curve }
 
 // `so_far` is the part of the curve that's known: item n is the rooms held n days ago.
 // A past night may match a hundred coming ones, so they share it.
+// `year_before` is last year's night, if the plan shows those and there's one to compare with.
 pub data ComingNight {
   night: Night,
   size: RoomsForSale? = none,
@@ -36,12 +39,18 @@ pub data ComingNight {
   so_far: List<Int>,
   matches: List<Frozen<PastNight>>,
   forecast: Forecast?,
+  year_before: Frozen<PastNight>? = none,
 }
 
 pub data HotelPace { name: Text, nights: List<ComingNight> }
 
 pub fn ComingNight.held_now(self) -> Int { @so_far[0] }
 pub fn ComingNight.is_closed(self) -> Bool { @size == 0 }
+
+// What last year's night held with the same number of days left.
+pub fn ComingNight.held_last_year(self) -> Int? { @year_before.map(past => past.curve[@days_left]) }
+pub fn ComingNight.ahead_of_last_year(self) -> Int? { @held_now() - try @held_last_year() }
+pub fn ComingNight.final_last_year(self) -> Int? { @year_before.map(past => past.curve[0]) }
 
 // The likely count as a percentage of the size, rounded down.
 pub fn ComingNight.occupancy(self) -> Int? {
@@ -110,7 +119,7 @@ pub fn of_hotel(hotel: Hotel, sizes: Sizes, calendar: Calendar, plan: Plan) -> H
     name: hotel.name,
     nights: List.filled_by(
       nights.size,
-      at => compare(nights[at], own_curves[at], history, sizes, plan),
+      at => compare(nights[at], own_curves[at], history, sizes, calendar, plan),
     ),
   }
 }
@@ -269,6 +278,7 @@ fn compare(
   curve: Curve,
   history: [Frozen<PastNight>],
   sizes: Sizes,
+  calendar: Calendar,
   plan: Plan,
 ) -> ComingNight {
   claim if is_in_date_order(history) { is_in_date_order(result.matches) }
@@ -285,7 +295,25 @@ fn compare(
     plan.policy,
     size,
   )
-  ComingNight { night, size, days_left, so_far: curve[days_left..], matches, forecast }
+  year_before = find_year_before(night, history, sizes, calendar, plan)
+  ComingNight { night, size, days_left, so_far: curve[days_left..], matches, forecast, year_before }
+}
+
+// Last year's night resembles this one, so it's in `history` if it's over and on record.
+fn find_year_before(
+  night: Night,
+  history: [Frozen<PastNight>],
+  sizes: Sizes,
+  calendar: Calendar,
+  plan: Plan,
+) -> Frozen<PastNight>? {
+  if not plan.shows_last_year { return none }
+  other = try last_year.night_for(night, calendar, plan.season_days)
+  if sizes.on(night.date.day_number()) == 0 or sizes.on(other.date.day_number()) == 0 {
+    return none
+  }
+
+  history.first_where(past => past.night.date == other.date)
 }
 
 fn is_match(night: Night, other: Night, sizes: Sizes, plan: Plan) -> Bool {

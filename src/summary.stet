@@ -7,6 +7,9 @@ table Column | align: Align {
   hotel      | :left
   night      | :left
   held       | :right
+  ly_held    | :right
+  ahead      | :right
+  ly_final   | :right
   likely     | :right
   range      | :right
   usual      | :right
@@ -17,9 +20,17 @@ table Column | align: Align {
   holiday    | :left
 }
 
+fn Column.is_shown(self, plan: Plan) -> Bool {
+  match self {
+    :ly_held | :ahead | :ly_final => plan.shows_last_year
+    :size | :occupancy => plan.shows_sizes
+    else => true
+  }
+}
+
 pub fn text(hotels: [HotelPace], plan: Plan) -> Text {
-  columns = Column.all.filter(column => plan.shows_sizes or column is not :size | :occupancy)
-  var rows: List<List<Text>> = [columns.map(column => "{column.name}")]
+  columns = Column.all.filter(column => column.is_shown(plan))
+  var rows: List<List<Text>> = [columns.map(column => column.name.replace("_", "-"))]
   for hotel in hotels {
     for coming in hotel.nights {
       rows.push(columns.map(column => cell(column, hotel.name, coming)))
@@ -34,6 +45,9 @@ fn cell(column: Column, hotel: Str, coming: ComingNight) -> Text {
     (:hotel, _) => hotel
     (:night, _) => "{wording.weekday(coming.night.date)} {coming.night.date}"
     (:held, _) => "{coming.held_now()}"
+    (:ly_held, _) => coming.held_last_year().map(rooms => "{rooms}") else "-"
+    (:ahead, _) => coming.ahead_of_last_year().map(rooms => with_sign(rooms)) else "-"
+    (:ly_final, _) => coming.final_last_year().map(rooms => "{rooms}") else "-"
     (:likely, some(forecast)) => "{forecast.likely}"
     (:range, some(forecast)) => "{forecast.low}-{forecast.high}"
     (:usual, some(forecast)) => "{forecast.usual}"
@@ -49,4 +63,8 @@ fn cell(column: Column, hotel: Str, coming: ComingNight) -> Text {
     (:outlook, none) => if coming.is_closed() { "closed" } else { "no forecast" }
     (:holiday, _) => coming.night.holiday_label()
   }
+}
+
+fn with_sign(rooms: Int) -> Text {
+  if rooms > 0 { "+{rooms}" } else { "{rooms}" }
 }
