@@ -14,6 +14,9 @@ const legend: Html = embed "chart_legend.html"
 // These styles and this part of the legend are only for a chart with a rooms list.
 const sizes_key: Html = embed "chart_sizes.html"
 
+// This is only for a chart with last year's curves.
+const last_year_key: Html = embed "chart_last_year.html"
+
 // These are in pixels.
 const page_width = 1738
 const margin = 24
@@ -67,20 +70,27 @@ pub fn svg(hotels: [HotelPace], found: Warnings, plan: Plan) -> Text {
   }
 
   height = top - gap + margin
-  more_legend: Html = if plan.shows_sizes { sizes_key } else { "" }
   page: Html = """
     <svg xmlns="http://www.w3.org/2000/svg" width="{page_width}" height="{height}" viewBox="0 0 {page_width} {height}">
     {style}
     <rect class="page" width="{page_width}" height="{height}"/>
     <text class="title" x="{margin}" y="44">Booking pace as of {wording.full_date(plan.as_of)}</text>
     <text class="lead" x="{margin}" y="70">Rooms held (up) against days left before the night (across)</text>
-    {legend}{more_legend}
+    {legend}{more_legend(plan)}
     {parts}
     </svg>
 
     """
 
   page.xml()
+}
+
+// Each part begins where the legend so far has ended.
+fn more_legend(plan: Plan) -> Html {
+  sizes: Html = if plan.shows_sizes { sizes_key } else { "" }
+  if not plan.shows_last_year { return sizes }
+  x = margin + if plan.shows_sizes { 1380 } else { 930 }
+  "{sizes}<g transform=\"translate({x} 100)\">{last_year_key}</g>"
 }
 
 fn banners_at(top: Int, lines: [LogLine]) -> Stack {

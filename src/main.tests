@@ -267,10 +267,14 @@ fn expect_labels(panel: Panel, night: Worked) {
     == if night.holiday.size <= room { night.holiday } else { "{night.holiday[..room - 1]}…" }
   expect panel.tooltip().lines()[0]
     == "{short_date(night.date)} {night.date.year} {night.holiday}".trim()
-  expect panel.tooltip().lines()[1..].join("\n")
-    == night.matches
-      .map(((date, curve)) => "{short_date(date)} {date.year} ended with {curve[0]}")
-      .join("\n")
+
+  var others =
+    night.matches.map(((date, curve)) => "{short_date(date)} {date.year} ended with {curve[0]}")
+  if night.last_year is some((date, _)) {
+    others.insert(0, "Last year: {short_date(date)} {date.year}")
+  }
+
+  expect panel.tooltip().lines()[1..].join("\n") == others.join("\n")
 }
 
 fn expect_curve(panel: Panel, night: Worked) {
@@ -343,6 +347,13 @@ fn expect_size(panel: Panel, night: Worked) {
   expect panel.points("size").all(point => point.y >= 72.0)
 }
 
+fn expect_last_year(panel: Panel, night: Worked) {
+  expect panel.has("last_year") == (night.last_year is not none)
+  (_, curve) = night.last_year else return
+  expect panel.values("last_year") == List.filled_by(curve.size, at => (at, curve[at]))
+  expect panel.points("last_year").all(point => point.y >= 56.0)
+}
+
 fn expect_headline(headline: Str, nights: [Worked]) {
   weak = nights.count(night => night.figures?.outlook == "WEAK")
   full = nights.count(night => night.figures?.outlook == "sell-out")
@@ -370,6 +381,7 @@ test "the chart, read by its axes, agrees with what's worked out by hand" (seed:
         expect_band(panel, nights[at])
         expect_forecast(panel, nights[at])
         expect_size(panel, nights[at])
+        expect_last_year(panel, nights[at])
       }
     }
   })
@@ -1191,5 +1203,18 @@ test "--last-year changes no other column, and no warning" (seed: u64) with scen
       cells = line.words().list()
       (cells[..4] + cells[7..]).join(" ")
     }) == plain.stdout.lines()[2..].map(line => line.words().list().join(" "))
+  })
+}
+
+test "the legend explains last year's line, after the size's if that's there" with scenarios {
+  with_tool(() => {
+    scenarios.write_file("sizes", "hotel,from,rooms\nInn,2026-01-01,20")
+    (options, x) = each(("", 954), ("--rooms sizes", 1404))
+    svg = chart_with("{options} --last-year")
+    expect svg.contains("translate({x} 100)") and svg.contains(".last_year \{")
+    expect svg.contains(`<path class="last_year"`) and svg.contains(">Last year’s night")
+
+    // Without the option, the chart has no trace of it.
+    expect not chart_with(options).contains(each("last_year", "Last year"))
   })
 }

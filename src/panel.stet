@@ -1,4 +1,5 @@
-// Draws one coming night: its curve over its matches' band, and its forecast.
+// Draws one coming night: its curve over its matches' band, its forecast and any curve of last
+// year's.
 import markup
 import unicode
 import ./forecasts { Forecast }
@@ -44,7 +45,7 @@ pub fn draw(
     <text class="note" x="12" y="40">{fitted_note}</text>
     {plot.axes()}
     {band(coming, plot)}
-    {size_marks(coming, plot)}{ahead}
+    {size_marks(coming, plot)}{last_year_line(coming, plot)}{ahead}
     <polyline class="held" points="{plot.line(coming.so_far, from: coming.days_left)}"/>
     <circle class="today" cx="{plot.x(coming.days_left)}" cy="{plot.y(coming.held_now())}" r="3"/>
     {caption(coming, frame)}
@@ -76,6 +77,10 @@ pub spec fn fits(coming: ComingNight, max_rooms: Int) -> Bool {
   match_curves = coming.matches.map(past => past.curve)
   if coming.size is some(size) and size > max_rooms { return false }
   if any rooms in coming.so_far { rooms > max_rooms } { return false }
+  if coming.year_before is some(past) and any rooms in past.curve { rooms > max_rooms } {
+    return false
+  }
+
   if any curve in match_curves {
     any rooms in curve { rooms > max_rooms }
   } {
@@ -96,6 +101,7 @@ pub fn peak(coming: ComingNight) -> Int {
 
   var counts = coming.so_far + coming.matches.flat_map(past => past.curve)
   if coming.size is some(size) { counts.push(size) }
+  if coming.year_before is some(past) { counts += past.curve }
   if coming.forecast is some(forecast) {
     counts += likely_path(coming) + [forecast.low, forecast.likely, forecast.high]
   }
@@ -134,6 +140,16 @@ fn size_marks(coming: ComingNight, plot: Plot) -> Html {
   """
     <line class="size" x1="{plot.left}" x2="{plot.right}" y1="{plot.y(size)}" y2="{plot.y(size)}"/>
     <text class="occupancy" x="12" y="56">size {size}{occupancy}</text>
+
+    """
+}
+
+fn last_year_line(coming: ComingNight, plot: Plot) -> Html {
+  proved require fits(coming, plot.max_rooms)
+
+  past = coming.year_before else return ""
+  """
+    <polyline class="last_year" points="{plot.line(past.curve)}"/>
 
     """
 }
@@ -180,6 +196,10 @@ fn caption(coming: ComingNight, frame: Frame) -> Html {
 
 fn tooltip(coming: ComingNight) -> Text {
   var text: Text = "{wording.full_date(coming.night.date)} {coming.night.holiday_label()}".trim()
+  if coming.year_before is some(past) {
+    text.add("\nLast year: {wording.full_date(past.night.date)}")
+  }
+
   for past in coming.matches {
     text.add("\n{wording.full_date(past.night.date)} ended with {past.curve[0]}")
   }

@@ -96,3 +96,25 @@ test "the peak may be the size, but a small size hides no room that's held" {
   expect peak(ComingNight { ..tuesday(), size: 40 }) == 40
   expect peak(ComingNight { ..tuesday(), size: 8, so_far: [2, 30] }) == 30
 }
+
+fn with_last_year(curve: List<Int>) -> ComingNight {
+  year_before = Frozen.of(PastNight { night: Night { date: date("2025-03-25") }, curve })
+  ComingNight { ..tuesday(), year_before }
+}
+
+test "last year's whole curve is over the band and under this year's, and has its date" {
+  svg = drawn(with_last_year([9, 3, 0]))
+  places = [
+    "<title>Tue 24 Mar 2026\nLast year: Tue 25 Mar 2025\n",
+    `class="median"`,
+    `class="last_year" points="238,66 138,126 38,156"`,
+    `class="ahead"`,
+    `class="held"`,
+  ].filter_map(part => svg.find_bytes(part))
+
+  expect places.size == 5 and places.is_sorted()
+}
+
+test "the peak may be on any day of last year's curve" {
+  expect peak(with_last_year(each([50, 0, 0], [0, 0, 50]))) == 50
+}
