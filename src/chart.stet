@@ -102,6 +102,7 @@ fn section(hotel: HotelPace, own: Stack, grid: Grid, top: Int, plan: Plan) -> Ht
   var max_rooms = 1
   for coming in hotel.nights { max_rooms = max(max_rooms, panel.peak(coming)) }
 
+  fits_text = plan.shows_sizes or plan.shows_last_year
   panels_top = top + hotel_heading_height + own.height
   panels = List.filled_by(hotel.nights.size, at => {
     panel.draw(
@@ -110,6 +111,7 @@ fn section(hotel: HotelPace, own: Stack, grid: Grid, top: Int, plan: Plan) -> Ht
       plan.horizon,
       max_rooms,
       plan.shows_sizes,
+      fits_text,
     )
   })
 
@@ -117,7 +119,7 @@ fn section(hotel: HotelPace, own: Stack, grid: Grid, top: Int, plan: Plan) -> Ht
   counts = headline(hotel)
   name = unicode.truncate(hotel.name, 100)
   room = page_width - 2 * margin - 2 * gap - headline_font.width_of(counts)
-  heading: Html = if plan.shows_sizes { name_font.fitted(name, room) } else { "{name}" }
+  heading: Html = if fits_text { name_font.fitted(name, room) } else { "{name}" }
   """
     <text class="hotel" x="{margin}" y="{top + 38}">{heading}
     <tspan class="lead" dx="10">{counts}</tspan></text>

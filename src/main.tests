@@ -962,10 +962,20 @@ fn expect_numbers_to_fit(panel: Panel) {
   }
 }
 
+const widest_name: Text = "W".repeat(100)
+
+// A bold W is 0.95 of its font's size, and the counts take about 7 pixels a letter.
+fn expect_widest_name_to_fit(page: Page) {
+  section = page.sections[0]
+  (words, font_size) = read_chart.lettering(section.name, 20)
+  expect words == widest_name and font_size >= 10
+  expect 24 + 95 * font_size + 16 + 7 * section.headline.char_count() < page.width
+}
+
 test "with a rooms list, the longest numbers and the widest name stay in their places"
     with scenarios {
   with_tool(() => {
-    name = "W".repeat(100)
+    name = widest_name
     size = each(999, 9_999, 99_999, 999_999, 1_000_000)
     tuesdays: List<Str> = ["2026-03-03", "2026-03-10", "2026-03-17", "2026-03-24"]
     rows = sales(name, tuesdays.map(night => (night, size, size)))
@@ -976,11 +986,7 @@ test "with a rooms list, the longest numbers and the widest name stay in their p
     section = page.sections[0]
     expect section.headline == "8 nights · 0 weak · 1 sell-out · 5 closed · 0 with no forecast"
     for panel in section.panels { expect_numbers_to_fit(panel) }
-
-    // A bold W is 0.95 of its font's size, and the counts take about 7 pixels a letter.
-    (words, font_size) = read_chart.lettering(section.name, 20)
-    expect words == name and font_size >= 10
-    expect 24 + 95 * font_size + 16 + 7 * section.headline.char_count() < page.width
+    expect_widest_name_to_fit(page)
   })
 }
 
@@ -1216,5 +1222,21 @@ test "the legend explains last year's line, after the size's if that's there" wi
 
     // Without the option, the chart has no trace of it.
     expect not chart_with(options).contains(each("last_year", "Last year"))
+  })
+}
+
+test "with last year's curves, the longest numbers and the widest name stay in their places"
+    with scenarios {
+  with_tool(() => {
+    rooms = each(999, 9_999, 99_999, 999_999, 1_000_000)
+    tuesdays: List<Str> = ["2025-03-18", "2025-03-25", "2025-04-01", "2026-03-24"]
+    rows = sales(widest_name, tuesdays.map(night => (night, rooms, rooms)))
+    expect run_on(rows, "--last-year --nights 8 -o c.svg").exit_code == 0
+
+    page = read_chart.page(scenarios.read_file("c.svg") else panic("the chart was saved"))
+    panels = page.sections[0].panels
+    expect panels.count(panel => panel.has("last_year")) == 8
+    for panel in panels { expect_numbers_to_fit(panel) }
+    expect_widest_name_to_fit(page)
   })
 }

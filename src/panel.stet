@@ -16,18 +16,20 @@ const letter_width = 7
 
 const note_font = Font { size: 12, letter_percent: 50 }
 
+// With `fits_text`, long numbers get wider margins or smaller letters.
 pub fn draw(
   coming: ComingNight,
   frame: Frame,
   horizon: Size,
   max_rooms: Int,
   shows_sizes: Bool,
+  fits_text: Bool,
 ) -> Html {
   proved require fits(coming, max_rooms)
 
-  plot = plot_in(frame, horizon, max_rooms, shows_sizes)
+  plot = plot_in(frame, horizon, max_rooms, shows_sizes, fits_text)
   note = figures(coming)
-  fitted_note: Html = if shows_sizes { note_font.fitted(note, frame.width - 24) } else { "{note}" }
+  fitted_note: Html = if fits_text { note_font.fitted(note, frame.width - 24) } else { "{note}" }
 
   outlook: Str = if coming.is_closed() {
     "closed"
@@ -54,22 +56,24 @@ pub fn draw(
     """
 }
 
-fn plot_in(frame: Frame, horizon: Size, max_rooms: Int, shows_sizes: Bool) -> Plot {
-  plain = Plot {
-    left: 38,
-    right: frame.width - 42,
-    top: 56,
+fn plot_in(
+  frame: Frame,
+  horizon: Size,
+  max_rooms: Int,
+  shows_sizes: Bool,
+  fits_text: Bool,
+) -> Plot {
+  // A size or last year's curve may stretch the scale to a million, so the labels on either side
+  // get more room for each digit after the fourth.
+  extra = if fits_text { letter_width * max("{max_rooms}".size - 4, 0) } else { 0 }
+  Plot {
+    left: 38 + extra,
+    right: frame.width - 42 - extra,
+    top: if shows_sizes { 72 } else { 56 },  // The size has a line of text above the plot.
     bottom: frame.height - 42,
     horizon,
     max_rooms,
   }
-
-  if not shows_sizes { return plain }
-
-  // The size has a line of text above the plot. It may also stretch the scale to a million, so the
-  // labels on either side get more room for each digit after the fourth.
-  extra = letter_width * max("{max_rooms}".size - 4, 0)
-  Plot { ..plain, left: plain.left + extra, right: plain.right - extra, top: 72 }
 }
 
 // Whether all that `draw` plots for this night fits on a scale that ends at `max_rooms`.

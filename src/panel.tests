@@ -17,7 +17,8 @@ fn tuesday() -> ComingNight {
 
 // A day is 100 pixels, leftward from x = 238, and a room is 10, upward from y = 156.
 fn drawn(coming: ComingNight) -> Text {
-  draw(coming, Frame { x: 0, y: 0, width: 280, height: 198 }, 2, 10, shows_sizes: false).xml()
+  frame = Frame { x: 0, y: 0, width: 280, height: 198 }
+  draw(coming, frame, 2, 10, shows_sizes: false, fits_text: false).xml()
 }
 
 test "the curve stops today, and the forecast carries it on over the band" {
