@@ -100,7 +100,11 @@ fn banners_at(top: Int, lines: [LogLine]) -> Stack {
 // A hotel's panels share one scale, so that its nights can be compared by eye.
 fn section(hotel: HotelPace, own: Stack, grid: Grid, top: Int, plan: Plan) -> Html {
   var max_rooms = 1
-  for coming in hotel.nights { max_rooms = max(max_rooms, panel.peak(coming)) }
+  for at, coming in hotel.nights {
+    invariant every done in hotel.nights[..at] { panel.fits(done, max_rooms) }
+
+    max_rooms = max(max_rooms, panel.peak(coming))
+  }
 
   fits_text = plan.shows_sizes or plan.shows_last_year
   panels_top = top + hotel_heading_height + own.height

@@ -109,6 +109,20 @@ pub fn of_hotel(hotel: Hotel, sizes: Sizes, calendar: Calendar, plan: Plan) -> H
     every past in coming.matches { sizes.on(past.night.date.day_number()) != 0 }
   }
 
+  claim every coming in result.nights { has_its_year_before(hotel, sizes, calendar, plan, coming) }
+
+  // No night looks behind last year for being set beside a holiday, a closed night or one that's
+  // still selling, and no holiday is set beside anything but itself.
+  claim every coming in result.nights {
+    if coming.year_before is some(past) {
+      past.night.date.day_number() <= plan.as_of.day_number()
+        and sizes.on(past.night.date.day_number()) != 0
+        and calendar.lists(past.night)
+        and (coming.night.holidays.size + past.night.holidays.size == 0
+          or matching.share_a_holiday(coming.night, past.night))
+    }
+  }
+
   nights = List.filled_by(plan.nights, at => {
     calendar.night(plan.as_of.plus_days(at + 1) else panic("a Plan's nights are all dates"))
   })
@@ -190,6 +204,38 @@ spec fn has_every_match(
       any past in found { past.night == other }
     }
   }
+}
+
+// Whether `other` is the night to show beside `night` as last year's.
+spec fn is_year_before(
+  night: Night,
+  other: Night,
+  hotel: Hotel,
+  sizes: Sizes,
+  calendar: Calendar,
+  plan: Plan,
+) -> Bool {
+  plan.shows_last_year
+    and last_year.is_last_years(night, other, calendar, plan.season_days)
+    and is_on_record(hotel, other.date.day_number(), plan)
+    and sizes.on(night.date.day_number()) != 0
+    and sizes.on(other.date.day_number()) != 0
+}
+
+// It has last year's night exactly if there's one to show, and has all of that night's rooms.
+spec fn has_its_year_before(
+  hotel: Hotel,
+  sizes: Sizes,
+  calendar: Calendar,
+  plan: Plan,
+  coming: ComingNight,
+) -> Bool {
+  past = coming.year_before else return every other: Night {
+    not is_year_before(coming.night, other, hotel, sizes, calendar, plan)
+  }
+
+  is_year_before(coming.night, past.night, hotel, sizes, calendar, plan)
+    and is_over_and_counted(hotel, past, plan)
 }
 
 spec fn is_in_date_order(nights: [Frozen<PastNight>]) -> Bool {
@@ -413,6 +459,65 @@ pub proof fn day_use_changes_nothing(
       plan,
       before.nights[at],
       after.nights[at],
+    )
+
+    same_past_gives_same_year_before(
+      hotel,
+      fuller,
+      sizes,
+      calendar,
+      plan,
+      before.nights[at],
+      after.nights[at],
+    )
+  }
+}
+
+// The table's three figures, straight from the reservations.
+pub proof fn last_years_figures_are_exact(
+  hotel: Hotel,
+  sizes: Sizes,
+  calendar: Calendar,
+  plan: Plan,
+  at: Size,
+) {
+  require at < plan.nights
+  claim if of_hotel(hotel, sizes, calendar, plan) returns compared
+      and compared.nights[at].year_before is some(past) {
+    coming = compared.nights[at]
+    then = past.night.date.day_number()
+    held_then = hotel_held(hotel, then, then - (at + 1))
+    held_today = hotel_held(hotel, coming.night.date.day_number(), plan.as_of.day_number())
+    coming.held_last_year() == held_then
+      and coming.ahead_of_last_year() == held_today - held_then
+      and coming.final_last_year() == hotel_held(hotel, then, then)
+  }
+}
+
+// All else that a night has stays the same, which is all that the warnings read of it.
+pub proof fn last_year_changes_nothing_else(
+  hotel: Hotel,
+  sizes: Sizes,
+  calendar: Calendar,
+  plan: Plan,
+  at: Size,
+) {
+  require not plan.shows_last_year, at < plan.nights
+  claim if of_hotel(hotel, sizes, calendar, plan) returns plain
+      and of_hotel(hotel, sizes, calendar, Plan { ..plan, shows_last_year: true }) returns fuller {
+    plain.nights[at] == ComingNight { ..fuller.nights[at], year_before: none }
+  }
+
+  if of_hotel(hotel, sizes, calendar, plan) returns plain
+      and of_hotel(hotel, sizes, calendar, Plan { ..plan, shows_last_year: true }) returns fuller {
+    same_past_gives_same_matches(
+      hotel,
+      hotel,
+      sizes,
+      calendar,
+      plan,
+      plain.nights[at],
+      fuller.nights[at],
     )
   }
 }

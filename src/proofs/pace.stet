@@ -75,3 +75,31 @@ proof fn same_past_gives_same_matches(
     (x, y) => x.night.date.day_number() < y.night.date.day_number(),
   )
 }
+
+proof fn same_past_gives_same_year_before(
+  a: Hotel,
+  b: Hotel,
+  sizes: Sizes,
+  calendar: Calendar,
+  plan: Plan,
+  ours: ComingNight,
+  theirs: ComingNight,
+) {
+  require have_the_same_past(a, b, plan), ours.night == theirs.night
+  require has_its_year_before(a, sizes, calendar, plan, ours),
+    has_its_year_before(b, sizes, calendar, plan, theirs)
+  claim ours.year_before == theirs.year_before
+
+  if ours.year_before is some(past) {
+    same_past_opens_together(a, b, plan, past.night.date.day_number())
+  }
+
+  if theirs.year_before is some(past) {
+    same_past_opens_together(b, a, plan, past.night.date.day_number())
+  }
+
+  if ours.year_before is some(past) and theirs.year_before is some(other) {
+    last_year.there_is_only_one(ours.night, past.night, other.night, calendar, plan.season_days)
+    prove past.curve == other.curve
+  }
+}
