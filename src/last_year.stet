@@ -81,7 +81,4 @@ pub proof fn there_is_only_one(
   require is_last_years(night, a, calendar, season_days),
     is_last_years(night, b, calendar, season_days)
   claim a == b
-
-  prove rank(night, a) == rank(night, b)
-  prove a.date.day_number() == b.date.day_number()
 }

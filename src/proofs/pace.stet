@@ -100,6 +100,5 @@ proof fn same_past_gives_same_year_before(
 
   if ours.year_before is some(past) and theirs.year_before is some(other) {
     last_year.there_is_only_one(ours.night, past.night, other.night, calendar, plan.season_days)
-    prove past.curve == other.curve
   }
 }
