@@ -128,6 +128,18 @@ pub fn of_hotel(hotel: Hotel, sizes: Sizes, calendar: Calendar, plan: Plan) -> H
   })
 
   history = past_nights(hotel, calendar, nights, plan)
+
+  // Last year's night is never missed for not being in the history.
+  prove every night in nights {
+    every other: Night {
+      if is_year_before(night, other, hotel, sizes, calendar, plan) {
+        any past in history { past.night == other }
+      }
+    }
+  } by {
+    prove has_every_match(history, night, hotel, Sizes {}, calendar, plan)
+  }
+
   own_curves = curves_of(hotel, nights, plan)
   HotelPace {
     name: hotel.name,
