@@ -41,6 +41,15 @@ test "$(grep -Ec ' 75 +75-75 +75 +75 +100% +[0-9]+ +sell-out' table)" = 243
 test "$(grep -c 'more rooms are held than are for sale' errors)" = 10
 test "$(grep -c '<line class="size"' chart.svg)" = 276
 
+# Last year sold just the same. Diwali is set beside last year's, which leaves Mon 23 Oct with none.
+"$PROGRAM" reservations.csv holidays.csv --last-year --as-of 2023-10-20 -o chart.svg > table
+
+grep -Eq '^H9 +Mon 2023-10-30 +90 +90 +0 +80 +80 ' table
+grep -Eq '^H9 +Sun 2023-11-12 +77 +77 +0 +80 .* Diwali' table
+test "$(grep -Ec 'Mon 2023-10-23 +97 +- +- +- +80 ' table)" = 10
+test "$(grep -c '<polyline class="last_year"' chart.svg)" = 270
+test "$(grep -c '^Last year: Mon 24 Oct 2022' chart.svg)" = 10
+
 # A table that can't be written is reported by the exit code.
 if [ -w /dev/full ]; then
   head -n 100 reservations.csv > few.csv
