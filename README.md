@@ -9,7 +9,7 @@ saves an SVG calendar that shows each night's curve over its matches' band, with
     stet build -o tmp/pace
     stet build demo/invent.stet --dev -o tmp/invent
     tmp/invent > tmp/reservations.csv
-    tmp/pace tmp/reservations.csv demo/holidays.csv --rooms demo/rooms.csv -o tmp/pace.svg
+    tmp/pace tmp/reservations.csv demo/holidays.csv --rooms demo/rooms.csv --last-year -o tmp/pace.svg
 
 Open tmp/pace.svg in a browser. Weak nights are red, sell-outs have a green panel and closed nights a
 gray one. Pointing at a night lists its matches. In this rooms list, Central Hotel is cut to 140 rooms for a
@@ -66,6 +66,9 @@ weren't closed.
 ## What it shows
 
 - **held**: the rooms held at the end of the latest row's day, or of `--as-of`.
+- **ly-held**, **ahead** and **ly-final**, with `--last-year`: what last year's night held with the same
+  number of days left, held minus that, and last year's night's final count. They're never capped, and
+  don't need a forecast.
 - **matches**: the hotel's past nights on the same holiday. For an ordinary night, they are the
   ordinary nights on its weekday within 21 days of its date, in any year (`--season`). A past night is left
   out if its size was less than three quarters of the coming night's, as a closed one's always is.
@@ -77,6 +80,17 @@ weren't closed.
   percentage of it. Likely, range and usual are capped at the size. Held, the curves and the band aren't.
 - **outlook**: sell-out if likely equals the size. Otherwise WEAK or strong if likely is more than 15% below
   or above usual (`--margin`). A closed night reads closed, and has no matches and no forecast.
+
+Last year's night is at the same hotel, 364 days earlier, so that the weekday is the same. A holiday is
+compared with the same night of last year's holiday instead, wherever it fell within half a year of that.
+The chart has last year's whole curve as a thin magenta line, and pointing at the night gives its date.
+
+The three columns read `-`, and there's no line, if there's no night to compare with:
+- Either night is closed.
+- Last year's is before the hotel's records or `--history-from`, or isn't over yet.
+- The night is a holiday that isn't listed for last year.
+- The night is ordinary, and last year's was a holiday or is out of its season. The two dates are a day or
+  two apart, so only a `--season` of 0 or 1 can put it out of season.
 
 Missing rows look like nights that didn't sell, which can hide a weak night or invent one. So it warns if
 a hotel's rows stop early, or if its matches come from a long stretch with no new stays. Check the rows
@@ -113,6 +127,9 @@ Proved, of one hotel's reservations and sizes, and the holidays:
 - A night has no forecast exactly when it has too few matches. Otherwise likely, range, usual and outlook
   are as described above, from that night's own rooms, days left, size and matches. No likely count,
   range or usual is above the size, and no likely count or range is below 0.
+- With `--last-year`, a night is set beside last year's exactly when there's one to compare with, as described
+  above. Last year's curve and the three figures count exactly the rooms held on those days.
+- `--last-year` changes no count, match, forecast or outlook.
 - If the sizes are the same and the nights that are over sold the same, a night with fewer rooms held never
   gets a higher forecast or a better outlook, and doesn't lose its forecast.
 - Adding a reservation that's only ever for day use changes no count, match or forecast, as seen from the
@@ -128,6 +145,7 @@ Only tested:
 - Refusing a partial cancellation of a day-use stay, which has no nights for the proof to speak of.
 - Occupancy, the table, the warnings, the exit codes, and the rest of the chart: its layout, and which
   count goes where.
+- That `--last-year` changes no warning.
 - That the chart has just the warnings that are printed, and that they fit, going by their letters' usual widths.
 - That comparing the nights doesn't take far longer than reading the rows.
 
