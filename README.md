@@ -88,7 +88,7 @@ The chart has last year's whole curve as a thin magenta line, and pointing at th
 The three columns read `-`, and there's no line, if there's no night to compare with:
 - Either night is closed.
 - Last year's is before the hotel's records or `--history-from`, or isn't over yet.
-- The night is a holiday that isn't listed for last year.
+- The night is a holiday, and the same night of it isn't listed for last year.
 - The night is ordinary, and last year's was a holiday or is out of its season. The two dates are a day or
   two apart, so only a `--season` of 0 or 1 can put it out of season.
 
@@ -108,9 +108,11 @@ The warnings go to standard error, and are on the chart too.
 
 Proved, of the rows once they have been read:
 - Each reservation gets all of its own rows, and none of another's or of another hotel's. On any day it
-  holds what its latest row by then says.
-- A history that can't have happened is refused, and a cancellation never frees a room or a night that its
-  row leaves out. A history is refused only if it can't have happened, or is canceled in part.
+  holds what its latest row by then says. Of two changes on one day, that's the one further down the file.
+- A reservation is refused unless it's booked once, before all its other rows by date, and canceled at most
+  once, after them. The only other history that's refused is one that's canceled in part.
+- A cancellation never frees a night outside its row's dates, or more rooms than its row names. An empty cell
+  sets no limit, and nor do rooms of 0 or less: canceling -2 rooms of 12 frees all 12.
 - Every listed holiday is on its date, no other is, and a long holiday's nights are numbered from its first.
 - A rooms list is refused exactly when a size is out of range, or a hotel has two rows for one date. Otherwise
   a hotel's size on any night is that of its own latest row by then, and is unknown before its first.
@@ -118,11 +120,9 @@ Proved, of the rows once they have been read:
 Proved, of one hotel's reservations and sizes, and the holidays:
 - Every point of every curve is exactly the rooms held on that day. A later change or cancellation
   doesn't alter it.
-- A night's matches are exactly the nights like it that are over and on the hotel's record, each once.
-  For a holiday, those are the same night of the same holiday. For an ordinary night, they are the ordinary
-  nights of its weekday and season. The record runs from the first night that ended with a room held, or
-  from `--history-from` if that's later, up to the as-of day. A night of less than three quarters of the
-  size is left out, where both sizes are known.
+- A night's matches are exactly those described above, each once, from the hotel's records. The records run
+  from the first night that ended with a room held, or from `--history-from` if that's later, up to the
+  as-of day.
 - A closed night is never a match, and never gets a forecast.
 - A night has no forecast exactly when it has too few matches. Otherwise likely, range, usual and outlook
   are as described above, from that night's own rooms, days left, size and matches. No likely count,
@@ -130,16 +130,19 @@ Proved, of one hotel's reservations and sizes, and the holidays:
 - With `--last-year`, a night is set beside last year's exactly when there's one to compare with, as described
   above. Last year's curve and the three figures count exactly the rooms held on those days.
 - `--last-year` changes no count, match, forecast or outlook.
-- If the sizes are the same and the nights that are over sold the same, a night with fewer rooms held never
-  gets a higher forecast or a better outlook, and doesn't lose its forecast.
+- Holding fewer rooms never gives a night a higher forecast or a better outlook, or takes its forecast away,
+  as long as the sizes and the past nights' curves stay the same.
 - Adding a reservation that's only ever for day use changes no count, match or forecast, as seen from the
   same as-of day.
 - No count or size on the chart is larger than its panel's scale.
 
-Those proofs are about the rows as they're given. They can't tell that a row is missing or misdated.
+Those proofs are about the three files as they're given. They can't tell that a row is missing or misdated,
+and the warnings catch only some of that. A holiday that isn't listed counts as an ordinary night, and a night
+with missing rows counts as one that sold less, in the matches and in last year's figures.
 
 Only tested:
-- Reading CSV, dates and options, accepting every valid row, and ignoring the case of names.
+- Reading CSV, dates and options, and accepting every valid row.
+- Ignoring the case of names. That fails for Turkish ı and İ, so spell such a name the same way in every row.
 - The steps that join the proved parts: collecting the reservations into hotels, giving each hotel its own
   sizes, `--hotel`, and the default as-of day.
 - Refusing a partial cancellation of a day-use stay, which has no nights for the proof to speak of.
