@@ -50,3 +50,52 @@ Each of these follows the rules as they're written, yet can mislead the office. 
    on one day holds 9.
 7. **Should an overbooked night ever read WEAK?** A 10-room hotel holds 11, and its three matches each fell from
    15 to 10 on the last day. The night reads WEAK, with likely 6, while a warning says that it's overbooked.
+
+## 2027-01-08, a second look at the same code (619776c)
+
+One more small bug was found, and no wrong sum or panic. The code hasn't changed, so the two bugs above are still open.
+
+### What was tried
+- The charts' lines, read back by their axes and compared with a separate count of the demo's rows. All 727,359
+  points of the curves, last year's lines, medians and bands' edges agreed, with 1 to 400 nights and `--days` 1 to 731.
+- Labels in Chromium with up to 400 nights, a hotel name of over 100 capitals, and names that are written right to left.
+- Names that look alike, quotes and line breaks in other columns, mistyped stays, exports taken in the morning, long
+  and twice-yearly holidays, and the years 0000 and 9999.
+- Swapped inputs, `--out` as a folder or a hard link to an input, and six runs that save one chart at once.
+- Other kinds of size. With `--nights 365`, 500 year-long blocks that change daily took 15 s, and 50,000 nine-month
+  stays took 16 s. 3,000 small hotels took 72 s and 16 GB, or 13 s and 1.5 GB for a chart of 28 nights.
+
+### Bugs
+1. **A Hebrew or Arabic hotel name garbles its heading on the chart.**
+   - Input: in the demo's reservations, rename Harbor Inn to `מלון הנמל`, and save the chart.
+   - Right answer: the name, and then "28 nights · 6 weak · 1 with no forecast", as with any other name. The last
+     two tickets say that nothing may overlap.
+   - What it did: in Chromium, the 28 is on the far side of the name and runs into its last letter, and the counts
+     begin with a bare "nights". `فندق المركز` does the same. It happens with and without `--rooms` and `--last-year`.
+
+### For the owner to decide
+Each of these follows the rules as they're written, and none gets a warning. The worst are first.
+1. **Should it warn of a stay whose year is mistyped?** Add `Harbor Inn,G1,booked,2026-03-01,2026-03-24,2027-03-26,20`
+   to the demo, where 2026-03-26 was meant. Five of the hotel's six WEAK nights vanish, and 21 nights read strong.
+   The opposite slip, a stay that ended a year before it was booked, is accepted and counts for nothing.
+2. **Should it warn when a hotel's recent rows are missing?** Drop Harbor Inn's rows after 2026-03-12, and add one
+   booking that's dated 2026-03-22. It has 20 WEAK nights instead of 6, and that one row silences the warning.
+3. **Should the holiday warning cover a long or twice-yearly holiday?** It goes only by the name's last listed night.
+   Drop Easter 2026 from the demo's list, and add 2025-10-15 under the same name, as for a spring and autumn fair.
+   Central Hotel gets three false WEAKs. A holiday of July and August that's listed up to 2024 gets no warning as of
+   2025-06-15 either, though 13 of the coming nights are in July.
+4. **Should names that look the same be the same?** Book 35 rooms for 2026-04-10 at `Harbor Inn`, spelled with a
+   no-break space. The table has two Harbor Inns, and `--hotel` shows only the first, where the night holds 20 and is
+   WEAK, and not 55 and normal. A doubled space or an invisible mark splits a hotel too. A holiday that's `St Mark's`
+   until 2024 and then `St Mark’s` loses three of its four matches, and so its forecast.
+5. **Should it warn when a cell swallows a row?** Add a `note` column, and give two bookings in a row a ditto mark (`"`).
+   That's valid CSV for one note of two lines, so the second booking is lost. With 25 rooms in it, Harbor Inn's
+   2026-04-10 holds 30 and is WEAK, and not 55 and normal.
+6. **Should it refuse a column that seems to limit a row?** Other columns are ignored. So under `hotel,from,to,rooms`,
+   `Harbor Inn,2025-03-10,2025-03-12,85` still caps 2026, where 11 April reads normal and not WEAK. In the holidays,
+   an `end` column adds no nights, and a `hotel` column doesn't keep one town's fair from the other hotels.
+7. **Should a morning's export be seen from the day before?** Its last day counts as over, so that night isn't shown
+   and is used as a match, and the others lose most of a day's sales. Cut the demo after each hotel's first row of
+   2025-11-11. Harbor Inn's WEAK for that night is gone, though `--as-of 2025-11-10` shows it.
+8. **Should lost warnings give exit code 3?** With standard error on a full disk, the demo's warning is lost and it
+   exits with 0. README.md gives 3 "if output was lost", which holds for the table and the chart.
