@@ -1240,3 +1240,31 @@ test "with last year's curves, the longest numbers and the widest name stay in t
     expect_widest_name_to_fit(page)
   })
 }
+
+fn short_export(hotel: Str, earliest: Str, before: Str) -> Text {
+  "pace: {hotel}: the earliest row is dated {earliest}, so matches before {before} may lack bookings;"
+    + " if so, add the older rows or give --history-from\n"
+}
+
+test "it says when a match is fewer than 90 days after the earliest row" with scenarios {
+  with_tool(() => {
+    stdout = """
+      As of Mon 2026-03-23
+      hotel  night           held  likely  range  usual  matches  outlook  holiday
+      Inn    Tue 2026-03-24     4       4    4-4     10        3  WEAK
+
+      """
+
+    (earliest, stderr) =
+      each(("2025-12-04", short_export("Inn", "2025-12-04", "2026-03-04")), ("2025-12-03", ""))
+
+    rows: List<Text> = [
+      "Inn,P1,booked,{earliest},2026-03-03,2026-03-04,10",
+      "Inn,P2,booked,2026-03-02,2026-03-10,2026-03-11,10",
+      "Inn,P3,booked,2026-03-02,2026-03-17,2026-03-18,10",
+      "Inn,A,booked,2026-03-23,2026-03-24,2026-03-25,4",
+    ]
+
+    expect run_on(rows, "--nights 1") == CommandResult { stdout, stderr }
+  })
+}
