@@ -344,6 +344,35 @@ pub fn Chain.line(self, night: Worked) -> Text {
   "{night.hotel} {weekday(night.date)} {night.date} {held} {rest} {night.holiday}".trim()
 }
 
+fn Chain.matched_days(self, hotel: Str) -> List<Int> {
+  @work_out(hotel).flat_map(night => night.matches.map(past => past.0.day_number()))
+}
+
+// Moves one of each hotel's bookings back to about 90 days before its first match. It may be for
+// day use, or be canceled later.
+pub fn Chain.book_early(edit self, edit rng: Rng) {
+  for hotel in hotels {
+    day = (@matched_days(hotel).min() else continue) - 88 - rng.below(4)
+    id = rng.choice(@events.filter(event => event.hotel == hotel).map(event => event.id))
+    for edit event in @events {
+      if event.hotel == hotel and event.id == id and event.word == "booked" {
+        event.day = min(event.day, day)
+      }
+    }
+  }
+}
+
+// The warning that some match has no row from 90 or more days before it, if one hasn't.
+fn Chain.late_start(self, hotel: Str) -> List<Text> {
+  days = @events.filter(event => event.hotel == hotel).map(event => event.day)
+  if @matched_days(hotel).all(night => days.any(day => night - day >= 90)) { return [] }
+  earliest = days.min() else panic("each hotel has rows")
+  [
+    "the earliest row is dated {date(earliest)}, so matches before {date(earliest + 90)} may lack"
+      + " bookings; if so, add the older rows or give --history-from",
+  ]
+}
+
 // The warning that the hotel's rows stop before the as-of day, if they do.
 fn Chain.early_end(self, hotel: Str) -> List<Text> {
   days = @events.filter(event => event.hotel == hotel).map(event => event.day)
@@ -368,9 +397,8 @@ fn Chain.first_nights(self, hotel: Str) -> Set<Int> {
 // Closed nights don't count.
 fn Chain.doubtful_matches(self, hotel: Str) -> List<Text> {
   began = @first_nights(hotel)
-  matches = @work_out(hotel).flat_map(night => night.matches.map(past => past.0.day_number()))
   var found = List<Text>()
-  for night in matches.sorted().filter(night => not began.has(night)) {
+  for night in @matched_days(hotel).sorted().filter(night => not began.has(night)) {
     var first = night, last = night
     while not began.has(first - 1) { first -= 1 }
     while last < @as_of and not began.has(last + 1) { last += 1 }
@@ -426,7 +454,7 @@ pub fn Chain.unknown_hotels(self) -> List<Text> {
 // The lines on standard error.
 pub fn Chain.warnings(self) -> List<Text> {
   @unlisted_holidays() + @unknown_hotels() + hotels.flat_map(hotel => {
-    own = @early_end(hotel) + @doubtful_matches(hotel) + @overbooking(hotel)
+    own = @late_start(hotel) + @early_end(hotel) + @doubtful_matches(hotel) + @overbooking(hotel)
     own.map(warning => "pace: {hotel}: {warning}")
   })
 }

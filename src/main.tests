@@ -1268,3 +1268,16 @@ test "it says when a match is fewer than 90 days after the earliest row" with sc
     expect run_on(rows, "--nights 1") == CommandResult { stdout, stderr }
   })
 }
+
+test "any hotel whose rows begin too near a match is warned of, and no other" (seed: u64)
+    with scenarios {
+  with_tool(() => {
+    var rng = random.new(seed)
+    var chain = install_chain(seed)
+    chain.book_early(edit rng)
+    scenarios.write_file("rooms", chain.reservations_file(edit rng))
+    result = run_command("rooms days {chain.options()}")
+    expect result.exit_code == 0
+    expect result.stderr.lines().join("\n") == chain.warnings().join("\n")
+  })
+}
