@@ -64,6 +64,9 @@
   that's later. Use it if an export's first nights are incomplete. From then on, an empty night is a
   real match with no rooms.
 - The night of the as-of day is over, and the coming nights begin on the next day.
+- It warns once for a hotel if any of its matches is fewer than 90 days after the date of its earliest row,
+  of whatever kind. The warning gives the date 90 days after that row, or 9999-12-31 if there's no such date.
+  Last year's night counts only if it's a match.
 - It warns of each hotel whose latest row is before the as-of day.
 - It warns if a match is among more than 90 nights in a row on which no stay began at its hotel. Closed
   nights don't count toward the 90, but the warning's dates take them in. One stray old row causes it,
@@ -77,7 +80,8 @@
 - It warns of each listed night whose holiday has no listed night in the 400 days after it, if a coming
   night is 320 to 400 days after it, both included. The name is spelled as in that night's first row.
 - Each warning is printed once: the future date's, then the holidays' by date and name, then the rooms
-  list's by name, then each hotel's, with its overbooking last. None changes a forecast or the exit code.
+  list's by name, then each hotel's, with its earliest row first and its overbooking last. None changes a
+  forecast or the exit code.
 - The chart has the warnings in the same words and order, each in a yellow box, and wrapped to fit. A
   hotel's are under its heading, and the others are under the title and the legend.
 - A night with two holidays is matched with both.

@@ -96,6 +96,11 @@ Missing rows look like nights that didn't sell, which can hide a weak night or i
 a hotel's rows stop early, or if its matches come from a long stretch with no new stays. Check the rows
 before you trust that hotel's forecasts.
 
+An export of recent bookings lacks the older ones for its first nights. So it warns if a match is fewer than
+90 days after the hotel's earliest row. Add the older rows, or give `--history-from` the warning's second
+date. Rows can't show what's missing, so a new hotel can get this warning too, and one stray old row
+silences it.
+
 It also warns if a holiday was listed about a year before a coming night (320 to 400 days), and isn't
 listed again within 400 days. A one-off event gets that warning too, and a missing past year gets none.
 

@@ -19,6 +19,14 @@ fn refusal(exit_code: u8, message: Str) -> CommandResult {
   CommandResult { exit_code, stderr: "pace: {message}\n" }
 }
 
+fn short_export(hotel: Str, earliest: Str, before: Str) -> Text {
+  "pace: {hotel}: the earliest row is dated {earliest}, so matches before {before} may lack bookings;"
+    + " if so, add the older rows or give --history-from\n"
+}
+
+// The Inn's rows, and others like them, begin just before its matches.
+const from_march: Text = short_export("Inn", "2026-03-01", "2026-05-30")
+
 const three_nights = """
   As of Mon 2026-03-23
   hotel  night           held  likely  range  usual  matches  outlook      holiday
@@ -35,7 +43,8 @@ fn first_night(options: Str) -> Text {
 
 test "it prints a line for each coming night" with scenarios {
   with_tool(() => {
-    expect run_command("rooms days --nights 3") == CommandResult { stdout: three_nights }
+    expect run_command("rooms days --nights 3")
+      == CommandResult { stdout: three_nights, stderr: from_march }
     expect run_command("rooms days --days 1").stdout.lines().size == 2 + 28
   })
 }
@@ -56,26 +65,31 @@ test "one hotel's nights aren't another's matches" with scenarios {
     scenarios.write_file("rooms", "{inn_ledger}Abbey,1,booked,2026-03-01,2026-03-17,2026-03-25,50")
     expect first_night("--nights 1") == "Abbey Tue 2026-03-24 50 - - - 1 no forecast"
     expect run_command("rooms days --nights 3 --hotel {each("inn", "INN")}")
-      == CommandResult { stdout: three_nights }
+      == CommandResult { stdout: three_nights, stderr: from_march }
   })
 }
 
 test "it says when the records may be stale" with scenarios {
   with_tool(() => {
-    expect run_command("rooms days --as-of 2026-03-23").stderr == ""
+    expect run_command("rooms days --as-of 2026-03-23").stderr == from_march
     result = run_command("rooms days --as-of 2026-03-24")
     expect result.exit_code == 0
     expect result.stderr
-      == "pace: Inn: the latest row is dated 2026-03-23, so the days since count as having no bookings\n"
+      == from_march
+        + "pace: Inn: the latest row is dated 2026-03-23, so the days since count as having no bookings\n"
   })
 }
 
 test "it says when a hotel's rows stop early, though another hotel's go on" with scenarios {
   with_tool(() => {
     scenarios.write_file("rooms", "{inn_ledger}Abbey,1,booked,2026-03-13,2026-03-17,2026-03-25,50")
-    expect run_command("rooms days {each("", "--hotel abbey", "--as-of 2026-03-14")}").stderr
-      == "pace: Abbey: the latest row is dated 2026-03-13, so the days since count as having no bookings\n"
-    expect run_command("rooms days {each("--hotel inn", "--as-of 2026-03-13")}").stderr == ""
+    begins = short_export("Abbey", "2026-03-13", "2026-06-11")
+    stops = "pace: Abbey: the latest row is dated 2026-03-13, so the days since count as having no bookings\n"
+    expect run_command("rooms days").stderr == begins + stops + from_march
+    expect run_command("rooms days --hotel abbey").stderr == begins + stops
+    expect run_command("rooms days --as-of 2026-03-14").stderr == stops + from_march
+    expect run_command("rooms days {each("--hotel inn", "--as-of 2026-03-13")}").stderr
+      == from_march
   })
 }
 
@@ -86,7 +100,8 @@ test "it says when one stray row makes matches of the nights before the records"
     scenarios.write_file("rooms", "{inn_ledger}Inn,7,booked,2025-03-01,2025-03-02,{departure},1")
     expect first_night("").ends_with(" strong")
     expect run_command("rooms days").stderr
-      == "pace: Inn: no stay began from 2025-03-03 to 2026-03-02, yet some of those nights are matches;"
+      == short_export("Inn", "2025-03-01", "2025-05-30")
+        + "pace: Inn: no stay began from 2025-03-03 to 2026-03-02, yet some of those nights are matches;"
         + " if the rows are wrong, mend them or give --history-from\n"
 
     expect first_night("--history-from 2026-03-03").ends_with(" WEAK")
@@ -151,7 +166,7 @@ test "a name can't break a warning" with scenarios {
   with_tool(() => {
     scenarios.write_file("rooms", inn_ledger.replace("Inn", "\"Café\n\u{1b}[2J\""))
     stderr = run_command("rooms days --as-of 2026-03-24").stderr
-    expect stderr.starts_with("pace: Café") and stderr.lines().size == 1
+    expect stderr.lines().size == 2 and stderr.lines().all(line => line.starts_with("pace: Café"))
     expect not stderr.contains("\u{1b}")
   })
 }
@@ -169,8 +184,11 @@ test "a chart that can't be saved is reported, and the old one is kept" with sce
   with_tool(() => {
     old_chart = chart_with("--nights 1")
     scenarios.main_host().edit_disk(disk => disk.free_bytes = 0)
-    expect run_command("rooms days -o chart.svg")
-      == refusal(3, "the chart wasn't saved: \"chart.svg\": the disk is full")
+    expect run_command("rooms days -o chart.svg") == CommandResult {
+      exit_code: 3,
+      stderr: "{from_march}pace: the chart wasn't saved: \"chart.svg\": the disk is full\n",
+    }
+
     expect scenarios.read_file("chart.svg") == old_chart
   })
 }
@@ -196,7 +214,8 @@ test "the defaults and the limits are those that the notes give" with scenarios 
     expect help.contains("(at least 1) (3 by default)")
     expect run_command("rooms days --nights 732").exit_code == 2
     expect run_command("rooms days --days 732").exit_code == 2
-    expect run_command("rooms days --days 731 --nights 3") == CommandResult { stdout: three_nights }
+    expect run_command("rooms days --days 731 --nights 3")
+      == CommandResult { stdout: three_nights, stderr: from_march }
   })
 }
 
@@ -216,7 +235,7 @@ test "it says when a row's date is in the future" with scenarios {
     scenarios.write_file("rooms", "{inn_ledger}Inn,4,canceled,2062-03-23,,,")
     expect run_command("rooms days").stderr.contains("dated 2062-03-23, which is in the future")
     expect run_command("rooms days --nights 3 --as-of 2026-03-23")
-      == CommandResult { stdout: three_nights }
+      == CommandResult { stdout: three_nights, stderr: from_march }
   })
 }
 
@@ -483,6 +502,7 @@ test "a holiday is warned of once, and before the hotels" with scenarios {
       """
 
     stderr = unlisted("Easter", "2025-04-20")
+      + from_march
       + "pace: Inn: the latest row is dated 2026-03-13, so the days since count as having no bookings\n"
     expect run_on(two_hotels, "--nights 1 -o c.svg", last_easter)
       == CommandResult { stdout, stderr }
@@ -615,7 +635,7 @@ fn expect_name_to_fit(name: Str) {
   scenarios.write_file("rooms", "{inn_ledger}{stray}\n{late}".replace("Inn", cell))
   scenarios.write_file("days", "date,holiday\n2061-04-01,{cell}")
   page = expect_warnings_on_chart("--nights 1")
-  expect page.banners.size == 2 and page.sections.sum(section => section.banners.size) == 3
+  expect page.banners.size == 2 and page.sections.sum(section => section.banners.size) == 4
 }
 
 test "a warning can be read in full, whatever the name in it" (part: Text, repeats: u8)
@@ -749,6 +769,9 @@ fn sales(hotel: Str, nights: [(Str, Int, Int)]) -> List<Text> {
   rows + ["{hotel},T,booked,2026-03-23,2026-06-01,2026-06-02,1"]
 }
 
+// The warning for sales that begin with the night of March 3.
+const from_february: Text = short_export("Inn", "2026-02-21", "2026-05-22")
+
 // From Tuesday to Friday, the Inn gained 2, 4 and 9 rooms on the day in the last three weeks.
 fn four_weekdays() -> List<Text> {
   var nights = List<(Text, Int, Int)>()
@@ -776,7 +799,8 @@ test "forecasts are capped at the size, and judged from the capped figures" with
 
       """
 
-    expect run_sized(four_weekdays(), size_rows, "--nights 4") == CommandResult { stdout }
+    expect run_sized(four_weekdays(), size_rows, "--nights 4")
+      == CommandResult { stdout, stderr: from_february }
   })
 }
 
@@ -805,7 +829,7 @@ test "a night of just three quarters of the size is a match, and a smaller one i
       """
 
     expect run_sized(sales("Inn", tuesdays[..] + wednesdays), size_rows, "--nights 2")
-      == CommandResult { stdout }
+      == CommandResult { stdout, stderr: from_february }
   })
 }
 
@@ -821,7 +845,8 @@ test "a night before the first size is a match, and a closed one isn't" with sce
 
       """
 
-    expect run_sized(rows, size_rows, "--nights 2 --min-matches 2") == CommandResult { stdout }
+    expect run_sized(rows, size_rows, "--nights 2 --min-matches 2")
+      == CommandResult { stdout, stderr: from_february }
   })
 }
 
@@ -844,10 +869,10 @@ test "an overbooked night shows all its rooms, and gets a warning" with scenario
       """
 
     expect run_sized(rows, ["Inn,2026-01-01,10"], "--nights 2")
-      == CommandResult { stdout, stderr: overbooked(2, "2026-03-24") }
+      == CommandResult { stdout, stderr: from_february + overbooked(2, "2026-03-24") }
 
     // A night that's just full has a room for every guest.
-    expect run_sized(rows, ["Inn,2026-01-01,12"], "--nights 2").stderr == ""
+    expect run_sized(rows, ["Inn,2026-01-01,12"], "--nights 2").stderr == from_february
   })
 }
 
@@ -877,8 +902,9 @@ test "a closed holiday is no match, and guests on a closed night get a warning" 
 
       """
 
+    stderr = short_export("Inn", "2023-03-30", "2023-06-28") + overbooked(1, "2026-03-25")
     expect run_sized(sales("Inn", nights), size_rows, "--nights 2 --min-matches 2", fairs)
-      == CommandResult { stdout, stderr: overbooked(1, "2026-03-25") }
+      == CommandResult { stdout, stderr }
   })
 }
 
@@ -900,8 +926,10 @@ test "a misspelled hotel gets a warning, and the real one has no size" with scen
 
       """
 
+    stderr =
+      unknown_hotel("Abey") + short_export("Abbey", "2026-02-21", "2026-05-22") + from_february
     expect run_sized(rows, ["Inn,2026-03-25,40", "Abey,2026-01-01,0"], "--nights 2")
-      == CommandResult { stdout, stderr: unknown_hotel("Abey") }
+      == CommandResult { stdout, stderr }
   })
 }
 
@@ -924,6 +952,7 @@ test "unknown hotels are warned of by name, after the holidays, even with --hote
       == unlisted("Easter", "2025-04-20")
         + unknown_hotel("lodge")
         + unknown_hotel("Ritz")
+        + from_march
         + "pace: Inn: the latest row is dated 2026-03-13, so the days since count as having no bookings\n"
         + overbooked(1, "2026-03-24")
   })
@@ -1016,7 +1045,7 @@ test "--last-year adds three columns, and an empty night counts as 0" with scena
 
       """
 
-    stderr = lull("Inn", "2025-06-10")
+    stderr = short_export("Inn", "2025-05-01", "2025-07-30") + lull("Inn", "2025-06-10")
     expect run_on(rows, "--last-year --nights 4") == CommandResult { stdout, stderr }
 
     plain = """
@@ -1055,7 +1084,7 @@ test "last year counts rooms that were lost later, and needs no forecast" with s
 
       """
 
-    stderr = lull("Inn", "2025-06-12")
+    stderr = short_export("Inn", "2025-05-01", "2025-07-30") + lull("Inn", "2025-06-12")
     expect run_on(rows, "--last-year --nights 3 --min-matches 9")
       == CommandResult { stdout, stderr }
   })
@@ -1082,7 +1111,9 @@ test "last year's night can't be before the records or --history-from" with scen
 
       """
 
-    stderr = lull("New Inn", "2025-06-11") + lull("Old Inn", "2025-06-02")
+    old_inn = short_export("Old Inn", "2025-05-01", "2025-07-30") + lull("Old Inn", "2025-06-02")
+    stderr =
+      short_export("New Inn", "2025-05-01", "2025-07-30") + lull("New Inn", "2025-06-11") + old_inn
     expect run_on(rows, "--last-year --nights 3") == CommandResult { stdout, stderr }
 
     cut_short = """
@@ -1095,7 +1126,7 @@ test "last year's night can't be before the records or --history-from" with scen
       """
 
     expect run_on(rows, "--last-year --nights 3 --hotel \"old inn\" --history-from 2025-06-11")
-      == CommandResult { stdout: cut_short, stderr: lull("Old Inn", "2025-06-02") }
+      == CommandResult { stdout: cut_short, stderr: old_inn }
   })
 }
 
@@ -1126,7 +1157,9 @@ test "a closed night has no last year, but any other size does, with no cap" wit
 
       """
 
-    stderr = lull("Inn", "2025-06-10") + overbooked(1, "2026-06-10")
+    stderr = short_export("Inn", "2025-05-01", "2025-07-30")
+      + lull("Inn", "2025-06-10")
+      + overbooked(1, "2026-06-10")
     expect run_sized(rows, size_rows, "--last-year --nights 4") == CommandResult { stdout, stderr }
   })
 }
@@ -1151,8 +1184,10 @@ test "last year's night may be a leap day" with scenarios {
 
       """
 
+    stderr =
+      short_export("Inn", "2024-01-10", "2024-04-09") + lull("Inn", "2024-03-02", "2025-02-25")
     expect run_on(rows, "--last-year --nights 3 --as-of 2025-02-25 -o pace.svg")
-      == CommandResult { stdout, stderr: lull("Inn", "2024-03-02", "2025-02-25") }
+      == CommandResult { stdout, stderr }
   })
 }
 
@@ -1241,11 +1276,6 @@ test "with last year's curves, the longest numbers and the widest name stay in t
   })
 }
 
-fn short_export(hotel: Str, earliest: Str, before: Str) -> Text {
-  "pace: {hotel}: the earliest row is dated {earliest}, so matches before {before} may lack bookings;"
-    + " if so, add the older rows or give --history-from\n"
-}
-
 test "it says when a match is fewer than 90 days after the earliest row" with scenarios {
   with_tool(() => {
     stdout = """
@@ -1279,5 +1309,23 @@ test "any hotel whose rows begin too near a match is warned of, and no other" (s
     result = run_command("rooms days {chain.options()}")
     expect result.exit_code == 0
     expect result.stderr.lines().join("\n") == chain.warnings().join("\n")
+  })
+}
+
+test "the earliest row may be fewer than 90 days from the calendar's end" with scenarios {
+  with_tool(() => {
+    rows = ["Inn,1,booked,9999-12-01,9999-12-01,9999-12-31,2"]
+    expect run_on(rows, "--as-of 9999-12-30 --nights 1").stderr
+      .starts_with(short_export("Inn", "9999-12-01", "9999-12-31"))
+  })
+}
+
+test "--history-from ends the warning of the earliest row, from the date that it gives"
+    with scenarios {
+  with_tool(() => {
+    scenarios.write_file("rooms", "{inn_ledger}Inn,7,booked,2025-12-10,2026-06-01,2026-06-02,1")
+    expect run_command("rooms days --history-from 2026-03-09").stderr
+      == short_export("Inn", "2025-12-10", "2026-03-10")
+    expect run_command("rooms days --history-from 2026-03-10").stderr == ""
   })
 }

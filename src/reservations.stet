@@ -92,5 +92,8 @@ pub fn Reservation.first_night(self) -> DayNumber? {
     .min()
 }
 
+// The day of its earliest row, which is its booking.
+pub fn Reservation.first_day(self) -> DayNumber? { @versions.first()?.since }
+
 // The day of its latest row.
 pub fn Reservation.last_day(self) -> DayNumber? { @canceled else @versions.last()?.since }

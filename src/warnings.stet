@@ -10,6 +10,11 @@ import ./sizes { RoomsList, Sizes }
 // A hotel that's open doesn't go more nights than this without a new guest.
 const max_quiet_nights = 90
 
+// Nearly all of a night's rooms are booked within this many days before it.
+const booking_days = 90
+
+const last_date = Date { year: 9999, month: 12, day: 31 }
+
 // A yearly holiday, even one that moves, comes again after this many days.
 const min_days_to_next = 320
 const max_days_to_next = 400
@@ -50,6 +55,18 @@ pub fn of_rooms_list(list: RoomsList, hotels: [Hotel]) -> List<Text> {
 pub fn of_hotel(hotel: Hotel, sizes: Sizes, compared: HotelPace, as_of: Date) -> List<Text> {
   var warnings = List<Text>()
 
+  // An export of recent bookings lacks the older ones for its first nights.
+  if earliest_row(hotel) is some(earliest) {
+    // A match is over before a coming night, so even the last date is after them all.
+    complete_from = earliest.plus_days(booking_days) else last_date
+    if has_a_match(compared, earliest.day_number(), complete_from.day_number() - 1) {
+      warnings.push(
+        "the earliest row is dated {earliest}, so matches before {complete_from} may lack bookings;"
+          + " if so, add the older rows or give --history-from"
+      )
+    }
+  }
+
   // Each hotel's export may end on a different day.
   if latest_row(hotel) is some(latest) and latest < as_of {
     warnings.push("the latest row is dated {latest}, so the days since count as having no bookings")
@@ -57,7 +74,7 @@ pub fn of_hotel(hotel: Hotel, sizes: Sizes, compared: HotelPace, as_of: Date) ->
 
   // A lull does no harm unless a coming night is compared with it.
   for lull in long_lulls(hotel, sizes, as_of.day_number()) {
-    if not lull.has_a_match(compared) { continue }
+    if not has_a_match(compared, lull.first, lull.last) { continue }
     warnings.push(
       "no stay began from {Date.from_day_number(lull.first)} to {Date.from_day_number(lull.last)},"
         + " yet some of those nights are matches;"
@@ -75,6 +92,10 @@ pub fn of_hotel(hotel: Hotel, sizes: Sizes, compared: HotelPace, as_of: Date) ->
   }
 
   warnings.map(warning => "{hotel.name}: {warning}")
+}
+
+fn earliest_row(hotel: Hotel) -> Date? {
+  Date.from_day_number(try hotel.reservations.filter_map(each => each.first_day()).min())
 }
 
 fn latest_row(hotel: Hotel) -> Date? {
@@ -97,8 +118,8 @@ fn long_lulls(hotel: Hotel, sizes: Sizes, as_of: DayNumber) -> List<Lull> {
   lulls
 }
 
-fn Lull.has_a_match(self, compared: HotelPace) -> Bool {
+fn has_a_match(compared: HotelPace, first: Int, last: Int) -> Bool {
   compared.nights.any(
-    coming => coming.matches.any(past => @first <= past.night.date.day_number() <= @last)
+    coming => coming.matches.any(past => first <= past.night.date.day_number() <= last)
   )
 }
