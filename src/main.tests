@@ -454,6 +454,43 @@ test "a cancellation may name its whole stay, more than that, or no rooms" with 
   })
 }
 
+test "a cancellation of part of a stay is refused, even if its rooms are negative" with scenarios {
+  with_tool(() => {
+    rows: List<Str> = [
+      "Inn,G,booked,2026-03-01,2026-03-24,2026-03-26,12",
+      "Inn,G,canceled,2026-03-23,2026-03-24,2026-03-26,-2",
+    ]
+
+    expect run_on(rows, "--nights 2")
+      == refusal(1, "rooms, line 3: reservation G is canceled only in part; use a change")
+  })
+}
+
+test "negative rooms end a stay if they take in all of it" with scenarios {
+  with_tool(() => {
+    rows: List<Text> = [
+      "Inn,A,booked,2026-03-01,2026-03-24,2026-03-26,12",
+      "Inn,A,canceled,2026-03-23,2026-03-24,2026-03-26,-12",
+      "Inn,B,booked,2026-03-01,2026-03-24,2026-03-26,9",
+      "Inn,B,changed,2026-03-10,2026-03-24,2026-03-26,2",
+      "Inn,B,canceled,2026-03-20,,,-2",
+      "Inn,C,booked,2026-03-01,2026-03-24,2026-03-26,5",
+      "Inn,C,canceled,2026-03-20,,,{each(-6, Int.min_value())}",
+      "Inn,D,booked,2026-03-01,2026-03-24,2026-03-25,3",
+    ]
+
+    stdout = """
+      As of Mon 2026-03-23
+      hotel  night           held  likely  range  usual  matches  outlook      holiday
+      Inn    Tue 2026-03-24     3       -      -      -        0  no forecast
+      Inn    Wed 2026-03-25     0       -      -      -        0  no forecast
+
+      """
+
+    expect run_on(rows, "--nights 2") == CommandResult { stdout }
+  })
+}
+
 fn unlisted(name: Str, day: Str) -> Text {
   "pace: the holiday {name} isn't listed in the 400 days after {day},"
     + " so its next nights may be counted as ordinary\n"
