@@ -27,10 +27,12 @@ Entry is csv.Csv
 // What a cancellation's row says of the stay that it ends. An empty cell says nothing.
 data Cancellation { arrival: DayNumber?, departure: DayNumber?, rooms: Int? }
 
-// Whether a cancellation's cells take in this many rooms on `night`.
+// Whether a cancellation's cells take in this many rooms on `night`. Only an empty cell or a 0
+// sets no limit on the rooms.
 spec fn Cancellation.takes_in(self, night: Int, rooms: Int) -> Bool {
+  named = @rooms else 0
   (@arrival else night) <= night < (@departure else night + 1)
-    and not (1 <= (@rooms else rooms) < rooms)
+    and (named == 0 or rooms <= max(named, -named))
 }
 
 fn Cancellation.is_partial(self, stay: Stay) -> Bool {

@@ -163,12 +163,13 @@ fn Cells.stay(self) -> [Int; 3] {
 }
 
 // `offsets` says how far each of the cancellation's cells is from the last stay's, unless it's
-// empty.
+// empty. Its rooms may be written with either sign.
 test "a cancellation is refused exactly when it leaves out some of the last stay" (
   first: Cells,
   changes: [Cells?; 2],
   offsets: [Few?; 3],
   is_one_day: Bool,
+  is_negated: Bool,
 ) {
   stays = ([first] + changes.filter_map(change => change)).map(cells => cells.stay())
   var lines = List.filled_by(stays.size, at => {
@@ -181,14 +182,15 @@ test "a cancellation is refused exactly when it leaves out some of the last stay
   last = stays[stays.size - 1]
   said = List.filled_by(3, at => offsets[at].map(offset => last[at] + offset - 2))
   dates = said[..2].map(day => day.map(each => march(each)) else "").join(",")
-  lines.insert(0, "Inn,G,canceled,{march(3)},{dates},{said[2].map(rooms => "{rooms}") else ""}")
+  cell = said[2].map(rooms => "{if is_negated { -rooms } else { rooms }}") else ""
+  lines.insert(0, "Inn,G,canceled,{march(3)},{dates},{cell}")
 
   var is_left_out = false
   for night in last[0]..last[1] {
     if night < (said[0] else 0) or night >= (said[1] else 31) { is_left_out = true }
   }
 
-  if said[2] is some(rooms) and rooms > 0 and last[2] - rooms > 0 { is_left_out = true }
+  if said[2] is some(rooms) and rooms != 0 and last[2] - rooms.abs() > 0 { is_left_out = true }
   expect mistake_in(lines.map(line => line[..]))
     == if is_left_out { "2: reservation G is canceled only in part; use a change" } else { "none" }
 }

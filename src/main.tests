@@ -724,7 +724,7 @@ test "a day-use booking is canceled like any other" with scenarios {
     booked = "Inn,A,booked,2026-03-05,2026-03-24,2026-03-24,4"
     whole = each(",,", "2026-03-24,2026-03-24,4")
     expect run_on([booked, "Inn,A,canceled,2026-03-06,{whole}"], "").exit_code == 0
-    part = each(",,3", "2026-03-25,,", ",2026-03-23,")
+    part = each(",,3", ",,-3", "2026-03-25,,", ",2026-03-23,")
     expect run_on([booked, "Inn,A,canceled,2026-03-06,{part}"], "")
       == refusal(1, "rooms, line 3: reservation A is canceled only in part; use a change")
   })
