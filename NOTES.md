@@ -14,7 +14,7 @@
 4. A night is compared only with nights that are over, at the same hotel, and that the records cover.
 5. A night with too few matches gets no forecast, and every other night gets one.
 6. At the same size, a night that has sold less never looks safer than it would have if it had sold more.
-7. A cancellation that names only part of a stay never silently removes all of it.
+7. A cancellation that names only part of a stay never silently removes all of it, whatever its sign.
 8. Every warning that a run prints is on the chart that it saves, and the chart has no other.
 9. Adding a day-use booking, dated by the as-of day, to a hotel's rows changes no count, match or forecast.
 10. No likely count, range or usual is above the night's size, yet every curve counts every room held.
@@ -54,8 +54,9 @@
 - One bad row stops the run, and so does a history that can't have happened, such as a change before
   its booking. That includes rows after `--as-of`, which otherwise change no count.
 - A cancellation is compared with the stay that it ends, which is the last change, or else the booking.
-  It's partial, and so a bad row, if its rooms are at least 1 and fewer than that stay's, or its arrival
-  is later, or its departure is earlier. An empty cell says nothing. Any other cancellation ends the stay.
+  It's partial, and so a bad row, if its rooms, without any minus sign, are fewer than that stay's, or its
+  arrival is later, or its departure is earlier. An empty cell says nothing, and nor do rooms of 0. Any other
+  cancellation ends the stay.
 - A day-use booking or change, which departs on its day of arrival, holds no room on any night while it
   stands. It doesn't begin a hotel's records, and isn't a stay that began. Otherwise it's like any row: it
   can't be canceled in part, and its date counts. It's a bad row if its rooms are 0 or empty, and so is

@@ -26,8 +26,8 @@ read, and 3 if output was lost.
 
 The reservations have a row for each booking, change and cancellation. A change gives the whole new stay,
 and a cancellation ends all of it. A cancellation that names only some of the rooms or nights is a bad
-row, so use a change for that. A stay that departs on its day of arrival is for day use, and holds no room
-on any night.
+row, so use a change for that. A minus sign in a cancellation's rooms is ignored. A stay that departs on its
+day of arrival is for day use, and holds no room on any night.
 
     hotel,reservation,event,date,arrival,departure,rooms
     Harbor Inn,R1,booked,2026-01-05,2026-04-03,2026-04-05,2
@@ -116,8 +116,8 @@ Proved, of the rows once they have been read:
   holds what its latest row by then says. Of two changes on one day, that's the one further down the file.
 - A reservation is refused unless it's booked once, before all its other rows by date, and canceled at most
   once, after them. The only other history that's refused is one that's canceled in part.
-- A cancellation never frees a night outside its row's dates, or more rooms than its row names. An empty cell
-  sets no limit, and nor do rooms of 0 or less: canceling -2 rooms of 12 frees all 12.
+- A cancellation never frees a night outside its row's dates, or more rooms than its row names, with or
+  without a minus sign. An empty cell sets no limit, and nor do rooms of 0.
 - Every listed holiday is on its date, no other is, and a long holiday's nights are numbered from its first.
 - A rooms list is refused exactly when a size is out of range, or a hotel has two rows for one date. Otherwise
   a hotel's size on any night is that of its own latest row by then, and is unknown before its first.

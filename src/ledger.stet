@@ -40,7 +40,8 @@ fn Cancellation.is_partial(self, stay: Stay) -> Bool {
     result == any night in stay.arrival..stay.departure { not @takes_in(night, stay.rooms) }
   }
 
-  (@rooms is some(rooms) and 1 <= rooms < stay.rooms)
+  // Some exports write a cancellation's rooms as a negative.
+  (@rooms is some(rooms) and rooms != 0 and -stay.rooms < rooms < stay.rooms)
     or (@arrival is some(arrival) and arrival > stay.arrival)
     or (@departure is some(departure) and departure < stay.departure)
 }
