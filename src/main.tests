@@ -1366,3 +1366,85 @@ test "--history-from ends the warning of the earliest row, from the date that it
     expect run_command("rooms days --history-from 2026-03-10").stderr == ""
   })
 }
+
+test "a hotel is the same with any i, and any run of spaces, but not with an accent"
+    with scenarios {
+  with_tool(() => {
+    rows: List<Str> = [
+      "İzmir Işık,R1,booked,2026-03-20,2026-03-24,2026-03-25,12",
+      "İZMİR IŞIK,R2,booked,2026-03-23,2026-03-24,2026-03-25,1",
+      "Harbor Inn,R1,booked,2026-03-20,2026-03-24,2026-03-25,20",
+      "Harbor\u{a0}Inn,R2,booked,2026-03-21,2026-03-24,2026-03-25,35",
+      "HARBOR  INN,R1,changed,2026-03-23,2026-03-24,2026-03-25,18",
+      "Jasmine,R1,booked,2026-03-23,2026-03-24,2026-03-25,2",
+      "Hârbor Inn,R1,booked,2026-03-23,2026-03-24,2026-03-25,7",
+    ]
+
+    stdout = """
+      As of Mon 2026-03-23
+      hotel       night           held  likely  range  usual  matches  outlook      holiday
+      Harbor Inn  Tue 2026-03-24    53       -      -      -        0  no forecast
+      Hârbor Inn  Tue 2026-03-24     7       -      -      -        0  no forecast
+      İzmir Işık  Tue 2026-03-24    13       -      -      -        0  no forecast
+      Jasmine     Tue 2026-03-24     2       -      -      -        0  no forecast
+
+      """
+
+    expect run_on(rows, "--nights 1") == CommandResult { stdout }
+  })
+}
+
+test "a hotel may be spelled another way in the rooms list and in --hotel" with scenarios {
+  with_tool(() => {
+    rows: List<Str> = [
+      "King's Inn,R1,booked,2026-03-20,2026-03-24,2026-03-25,6",
+      "King’s Inn,R2,booked,2026-03-23,2026-03-24,2026-03-25,3",
+      "Abbey,R1,booked,2026-03-23,2026-03-24,2026-03-25,2",
+    ]
+
+    stdout = """
+      As of Mon 2026-03-23
+      hotel       night           held  likely  range  usual  size  occupancy  matches  outlook      holiday
+      King's Inn  Tue 2026-03-24     9       -      -      -    40          -        0  no forecast
+
+      """
+
+    expect run_sized(rows, ["KİNG’S\u{a0}INN,2026-01-01,40"], "--hotel \"king’s  inn\" --nights 1")
+      == CommandResult { stdout }
+  })
+}
+
+test "a holiday keeps its matches and its nights' numbers when it's respelled" with scenarios {
+  with_tool(() => {
+    rows: List<Str> = [
+      "Inn,A1,booked,2023-01-10,2023-06-28,2023-06-30,6",
+      "Inn,A2,booked,2023-06-28,2023-06-28,2023-06-29,2",
+      "Inn,B1,booked,2024-05-01,2024-06-16,2024-06-18,7",
+      "Inn,B2,booked,2024-06-16,2024-06-16,2024-06-17,3",
+      "Inn,C1,booked,2025-05-01,2025-06-06,2025-06-08,8",
+      "Inn,C2,booked,2025-06-06,2025-06-06,2025-06-07,4",
+      "Inn,D1,booked,2026-05-26,2026-05-27,2026-05-29,5",
+    ]
+
+    holiday_rows: List<Str> = [
+      "2023-06-28,KURBAN BAYRAMI",
+      "2023-06-29,KURBAN BAYRAMI",
+      "2024-06-16,KURBAN BAYRAMI",
+      "2024-06-17,Kurban  Bayramı",
+      "2025-06-06,Kurban Bayramı",
+      "2025-06-07,Kurban Bayramı",
+      "2026-05-27,Kurban Bayramı",
+      "2026-05-28,Kurban Bayramı",
+    ]
+
+    stdout = """
+      As of Tue 2026-05-26
+      hotel  night           held  likely  range  usual  matches  outlook  holiday
+      Inn    Wed 2026-05-27     5       8    7-9     10        3  WEAK     Kurban Bayramı
+      Inn    Thu 2026-05-28     5       5    5-5      7        3  WEAK     Kurban Bayramı, night 2
+
+      """
+
+    expect run_on(rows, "--nights 2", holiday_rows).stdout == stdout
+  })
+}
