@@ -1448,3 +1448,70 @@ test "a holiday keeps its matches and its nights' numbers when it's respelled" w
     expect run_on(rows, "--nights 2", holiday_rows).stdout == stdout
   })
 }
+
+// Longer names for an invented chain. Each pair begins alike, so that its order is at stake too.
+const full_names: List<(Str, Str)> = [
+  ("Abbey", "Iris's Abbey"),
+  ("Inn", "Iris's Inn"),
+  ("Fair", "King's Fair"),
+  ("Gala", "King's Gala"),
+  ("Ritz", "Ritz Vi\u{301}a"),
+]
+
+const other_spellings: List<(Char, List<Str>)> = [
+  ('i', ["i", "I", "İ", "ı", "I\u{307}"]),
+  (' ', [" ", "  ", "\u{a0}", "\u{202f}", " \u{a0}\u{2007}"]),
+  ('\'', ["'", "’"]),
+]
+
+fn respelled(name: Str, edit rng: random.Rng) -> Text {
+  var spelled = ""
+  for letter in name.chars {
+    others = other_spellings.first_where(entry => entry.0 == letter.lower_ascii())?.1 else []
+    spelled.add(if others.is_empty() { "{letter}" } else { others[rng.below(others.size)] })
+  }
+
+  spelled
+}
+
+// Undoes `respelled`, and leaves lower case and single spaces.
+fn plainly_spelled(output: Str) -> List<Text> {
+  var text: Text = output
+  for (letter, others) in other_spellings {
+    for other in reverse others { text = text.replace(other, "{letter}") }
+  }
+
+  text.lower_ascii().lines().map(line => line.words().list().join(" "))
+}
+
+// The table and the warnings, once each use of a name has been through `spell`.
+fn run_spelled(chain: Chain, ledger_file: Str, hotel: Str?, spell: fn(Str) -> Text) -> List<Text> {
+  files = [("rooms", ledger_file), ("days", chain.holidays_file()), ("sizes", chain.sizes_file())]
+  for (path, file) in files {
+    var text = ""
+    for line in file.lines() {
+      (short, full) = full_names.first_where(pair => line.contains(pair.0)) else ("", "")
+      text.add(if short.is_empty() { "{line}\n" } else { "{line.replace(short, spell(full))}\n" })
+    }
+
+    scenarios.write_file(path, text)
+  }
+
+  only = if hotel is some(name) { " --hotel \"{spell(name)}\"" } else { "" }
+  result = run_command("rooms days {chain.options()}{only}")
+  expect result.exit_code == 0
+  plainly_spelled(result.stdout + result.stderr)
+}
+
+test "respelling names, in any file or --hotel, changes nothing else" (seed: u64) with scenarios {
+  with_tool(() => {
+    var rng = random.new(seed)
+    var chain = by_hand.invent(edit rng)
+    chain.holidays += by_hand.patchy_holidays(edit rng, chain.as_of, chain.nights)
+      .map(((day, name)) => (day, name.replace("FAIR", "Fair")))
+    file = chain.reservations_file(edit rng)
+    hotel: Str? = if rng.chance(0.3) { "Iris's Inn" } else { none }
+    expect run_spelled(chain, file, hotel, name => respelled(name, edit rng))
+      == run_spelled(chain, file, hotel, name => name)
+  })
+}
