@@ -21,6 +21,8 @@
 11. A closed night is never a match, and never gets a forecast.
 12. Last year's figures and curve count exactly the rooms held on those days.
 13. `--last-year` changes no match, forecast, outlook or warning.
+14. Respelling a name in case, with `I`, `İ` or `ı` for `i`, with other spaces, or with `’` for `'`, changes no
+    count, match or forecast.
 
 ## Other rules
 - A forecast needs three matches, and a season is the 21 days on either side of the night's date, in any
@@ -100,6 +102,8 @@
   smaller letters.
 - Hotels, holidays, columns and events are named without regard to case, and "cancelled" is accepted.
   Reservation ids are exact, and each hotel has its own. Other columns and empty rows are ignored.
+- In a hotel's or a holiday's name, any white space counts as a space, even a tab or a line break. A hotel is
+  shown as in its first row in the file, and a holiday as in that night's first row.
 - The files must be UTF-8. A column that's used may appear only once, and each row that isn't empty must
   have as many cells as the header.
 - A reservation has at most 1,000,000 rooms, and `--nights` and `--days` are at most 731.

@@ -63,6 +63,10 @@ A hotel that grows by more than a third loses its earlier matches, unless its ea
 the list. A night of unknown size is never left out as a match, so do that only if those nights
 weren't closed.
 
+Hotels' and holidays' names are compared and sorted without regard to case, in all three files and in
+`--hotel`. `I`, `İ` and `ı` count as `i`, any run of spaces as one, no-break ones included, and `’` as `'`.
+Other differences, such as an accent or an invisible mark, still make another name. Reservation ids are exact.
+
 ## What it shows
 
 - **held**: the rooms held at the end of the latest row's day, or of `--as-of`.
@@ -147,7 +151,7 @@ with missing rows counts as one that sold less, in the matches and in last year'
 
 Only tested:
 - Reading CSV, dates and options, and accepting every valid row.
-- Ignoring the case of names. That fails for Turkish ı and İ, so spell such a name the same way in every row.
+- Which spellings count as one name. The proofs take that as given.
 - The steps that join the proved parts: collecting the reservations into hotels, giving each hotel its own
   sizes, `--hotel`, and the default as-of day.
 - Refusing a partial cancellation of a day-use stay, which has no nights for the proof to speak of.

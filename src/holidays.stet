@@ -1,11 +1,11 @@
 // Reads the list of holidays, which has a row for each night of each holiday in each year.
 import csv
 import time { Date, DayNumber }
-import unicode
+import ./names
 import ./sheet { Name }
 
 // Dates in a row that share a name are one long holiday, and `position` counts its nights from 1.
-// `key` is the same however the name is capitalized.
+// `key` is the same for each spelling of the name.
 pub data HolidayNight { name: Text, key: Text, position: Int }
 
 // An ordinary night has no holidays. Moving holidays can coincide, so a night may have several.
@@ -24,7 +24,7 @@ pub fn parse(text: Str) -> Calendar {
   Calendar.of(sheet.rows<Entry>(text).map(row => Listing {
     day: row.record.date.day_number(),
     name: row.record.holiday,
-    key: unicode.name_key(row.record.holiday),
+    key: names.key(row.record.holiday),
   }))
 }
 

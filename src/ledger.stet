@@ -1,7 +1,7 @@
 // Reads the file of bookings, changes and cancellations, and gathers its rows into reservations.
 import csv
 import time { Date, DayNumber }
-import unicode
+import ./names
 import ./reservations { Reservation, Rooms, Stay, Version, held }
 import ./sheet { BadRow, Name, Row }
 
@@ -65,7 +65,7 @@ pub fn parse(text: Str) -> Ledger {
     })
   }
 
-  hotels.sort_by(hotel => unicode.name_key(hotel.name))
+  hotels.sort_by(hotel => names.key(hotel.name))
   Ledger { hotels, last_day }
 }
 
@@ -92,9 +92,7 @@ spec fn is_stay_of(stay: Stay, entry: Entry) -> Bool {
 }
 
 spec fn rows_for(rows: [Row<Entry>], hotel_key: [u8], id: [u8]) -> [Row<Entry>] {
-  rows.filter(
-    row => unicode.name_key(row.record.hotel) == hotel_key and row.record.reservation == id
-  )
+  rows.filter(row => names.key(row.record.hotel) == hotel_key and row.record.reservation == id)
 }
 
 spec fn events_for(by_hotel: Map<Text, HotelEvents>, hotel_key: Text, id: Text) -> [Event] {
@@ -127,9 +125,8 @@ fn gather(rows: [Row<Entry>]) -> Map<Text, HotelEvents> {
 
     entry = row.record
     event = Event { line: row.line, date: entry.date, action: entry.action(row.line) }
-    edit hotel = by_hotel.get_or_insert_by(unicode.name_key(entry.hotel), () => HotelEvents {
-      name: entry.hotel,
-    })
+    edit hotel =
+      by_hotel.get_or_insert_by(names.key(entry.hotel), () => HotelEvents { name: entry.hotel })
 
     hotel.by_id.get_or_insert(entry.reservation, []).push(event)
   }

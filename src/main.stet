@@ -3,12 +3,12 @@ import cli
 import io
 import system
 import time { Date }
-import unicode
 import ./chart
 import ./forecasts { MinMatches, Percent, Policy }
 import ./holidays
 import ./ledger { Ledger }
 import ./matching { SeasonDays }
+import ./names
 import ./pace { Days, Plan }
 import ./sheet { BadRow }
 import ./sizes { RoomsList }
@@ -86,7 +86,7 @@ fn date_warning(as_of: Date?, last_day: Date, today_in_utc: Date) -> Text? {
 }
 
 fn keep_hotel(edit records: Ledger, name: Str) {
-  records.hotels.retain(hotel => unicode.name_key(hotel.name) == unicode.name_key(name))
+  records.hotels.retain(hotel => names.key(hotel.name) == names.key(name))
   if records.hotels.is_empty() { fail bad_argument("no hotel is called {name}") }
 }
 

@@ -1,7 +1,7 @@
 // Reads the rooms list, which says how many rooms each hotel has for sale from which night.
 import csv
 import time { Date, DayNumber }
-import unicode
+import ./names
 import ./sheet { BadRow, Name, Row }
 
 // A hotel's size on one night. With 0 rooms, it's closed.
@@ -28,7 +28,7 @@ pub fn RoomsList.empty() -> RoomsList { RoomsList { by_key: Map() } }
 pub fn parse(text: Str) -> RoomsList { RoomsList.of(sheet.rows<Entry>(text)) }
 
 spec fn is_row_for(row: Row<Entry>, key: Text, from: Int) -> Bool {
-  unicode.name_key(row.record.hotel) == key and row.record.from.day_number() == from
+  names.key(row.record.hotel) == key and row.record.from.day_number() == from
 }
 
 spec fn steps_for(by_key: Map<Text, Listing>, key: Text) -> [Step] {
@@ -51,11 +51,7 @@ spec fn has_just_these(by_key: Map<Text, Listing>, rows: [Row<Entry>]) -> Bool {
 spec fn are_valid(rows: [Row<Entry>]) -> Bool {
   every at, row in rows {
     0 <= row.record.rooms <= 1_000_000 and every earlier in 0..at {
-      not is_row_for(
-        rows[earlier],
-        unicode.name_key(row.record.hotel),
-        row.record.from.day_number(),
-      )
+      not is_row_for(rows[earlier], names.key(row.record.hotel), row.record.from.day_number())
     }
   }
 }
@@ -77,7 +73,7 @@ fn RoomsList.of(rows: [Row<Entry>]) -> RoomsList {
     rooms = RoomsForSale.of(entry.rooms)
       else fail BadRow { line, message: "rooms: must be from 0 to 1,000,000" }
 
-    key = unicode.name_key(entry.hotel)
+    key = names.key(entry.hotel)
     from = entry.from.day_number()
     if not seen.add((key, from)) {
       fail BadRow { line, message: "{entry.hotel} already has a row for {entry.from}" }
@@ -90,15 +86,15 @@ fn RoomsList.of(rows: [Row<Entry>]) -> RoomsList {
 }
 
 pub fn RoomsList.sizes_of(self, hotel: Str) -> Sizes {
-  claim is_permutation(result.steps, steps_for(@by_key, unicode.name_key(hotel)))
+  claim is_permutation(result.steps, steps_for(@by_key, names.key(hotel)))
 
-  listing = @by_key.get(unicode.name_key(hotel)) else return Sizes {}
+  listing = @by_key.get(names.key(hotel)) else return Sizes {}
   Sizes { steps: listing.steps.sorted_by(step => step.from) }
 }
 
 // The listed hotels that aren't among `hotels`, in order of name.
 pub fn RoomsList.names_not_in(self, hotels: [Text]) -> List<Text> {
-  known = Set.of(hotels.map(name => unicode.name_key(name)))
+  known = Set.of(hotels.map(name => names.key(name)))
   @by_key.keys().filter(key => not known.has(key)).sorted().map(key => @by_key[key].name)
 }
 
