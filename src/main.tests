@@ -1515,3 +1515,24 @@ test "respelling names, in any file or --hotel, changes nothing else" (seed: u64
       == run_spelled(chain, file, hotel, name => name)
   })
 }
+
+// A fortnight's chart, whose first three nights are a holiday with a long name in capitals.
+fn games_chart(hotel: Str) -> read_chart.Section {
+  holiday_rows = ["03", "04", "05"].map(day => "2026-04-{day},COMMONWEALTH GAMES")
+  rows: List<Text> = ["{hotel},R1,booked,2026-04-02,2026-04-03,2026-04-06,9"]
+  result = run_on(rows, "--nights 14 -o c.svg", holiday_rows)
+  expect result.exit_code == 0 and result.stderr == ""
+  expect result.stdout.lines()[3]
+    == "{hotel}  Sat 2026-04-04     9       -      -      -        0  no forecast"
+      + "  COMMONWEALTH GAMES, night 2"
+  read_chart.page(scenarios.read_file("c.svg") else panic("the chart was saved")).sections[0]
+}
+
+test "a holiday's name in capitals stops short of the count of matches" with scenarios {
+  with_tool(() => {
+    panels = games_chart("Harbor Inn").panels
+    expect panels[1].tooltip() == "Sat 4 Apr 2026 COMMONWEALTH GAMES, night 2"
+    expect panels[1].text("holiday").starts_with("COMMONWEALTH G")
+    for panel in panels { expect panel.caption_gap() >= 400 }
+  })
+}

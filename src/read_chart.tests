@@ -150,3 +150,53 @@ pub fn Panel.values(self, class: Str) -> List<(Int, Int)> {
   rooms = @room_ticks()
   @points(class).map(point => (along(days, point.x), along(rooms, point.y)))
 }
+
+// Some letters, by their width in a holiday's name in hundredths of its size, as Chromium draws
+// them with Liberation Sans and the fonts that it falls back on.
+pub const measured_letters: List<(Int, Str)> = [
+  (28, " ,Iil"),
+  (33, "t"),
+  (39, "r"),
+  (56, "0123456789aesx"),
+  (58, "+"),
+  (61, "FLTghno"),
+  (67, "ESÉ"),
+  (72, "ABCHN"),
+  (78, "GOw"),
+  (83, "M"),
+  (85, "ю"),
+  (89, "m%"),
+  (94, "W"),
+  (98, "@"),
+  (100, "…—Œ"),
+  (102, "Щ"),
+  (103, "\u{fffd}"),
+  (125, "🎄"),
+  (142, "Ǆ"),
+  (174, "‱"),
+]
+
+// How wide these letters are in a holiday's name, in hundredths of a pixel.
+pub fn measure(text: Str) -> Int {
+  text.char_list().sum(letter => {
+    row = measured_letters.first_where(each => each.1.contains("{letter}"))
+      else panic("{letter} hasn't been measured")
+    12 * row.0
+  })
+}
+
+// The space between the holiday's name and the count of matches, in hundredths of a pixel.
+pub fn Panel.caption_gap(self) -> Int {
+  tag = @element("holiday").cut('>').0
+  name = if tag.contains(" textLength=") {
+    (100.0 * number(attribute(tag, "textLength"))).to_int() else panic("it's a length")
+  } else {
+    measure(@text("holiday"))
+  }
+
+  // The count is anchored at its end. At its size, a digit is 5.57 pixels wide.
+  rest = after(@element("holiday"), "<text")
+  (digits, word) = between(rest, ">", "<").cut(' ')
+  count = 557 * digits.size + if word == "match" { 3001 } else { 4058 }
+  100 * (whole(attribute(rest, "x")) - whole(attribute(tag, "x"))) - name - count
+}
