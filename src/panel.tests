@@ -1,6 +1,7 @@
 import ./fixtures { date }
 import ./holidays { HolidayNight, Night }
 import ./pace { PastNight }
+import ./read_chart
 
 fn tuesday() -> ComingNight {
   ComingNight {
@@ -53,6 +54,37 @@ test "a long holiday name stops short of the count of matches" {
   holiday = HolidayNight { name: "x".repeat(60), key: "x", position: 1 }
   svg = drawn(ComingNight { ..tuesday(), night: Night { ..tuesday().night, holidays: [holiday] } })
   expect svg.contains(">{"x".repeat(26)}…</text>")
+}
+
+type PanelWidth = Int where 232 <= it <= 1690
+type Digits = Int where 0 <= it <= 3
+
+// Each run is one of the measured letters, and how many times it's repeated.
+test "a holiday's name clears the count of matches, however wide its letters" (
+  runs: List<(u8, u8)>,
+  width: PanelWidth,
+  digits: Digits,
+  shows_sizes: Bool,
+  fits_text: Bool,
+) {
+  letters = read_chart.measured_letters.flat_map(row => row.1.char_list())
+  name = runs.map(((at, count)) => "{letters[Int(at) % letters.size]}".repeat(count)).join("")
+  holiday = HolidayNight { name: "A{name}", key: "a", position: 2 }
+  coming = ComingNight {
+    ..tuesday(),
+    night: Night { ..tuesday().night, holidays: [holiday] },
+    matches: List.filled(Int(10).pow(digits), tuesday().matches[0]),
+  }
+
+  svg = draw(coming, Frame { x: 0, y: 0, width, height: 260 }, 2, 10, shows_sizes, fits_text).xml()
+  card = read_chart.panel(svg)
+  expect card.caption_gap() >= 400
+  expect card.tooltip().lines()[0] == "Tue 24 Mar 2026 A{name}, night 2"
+
+  // It's whole, or else it's cut and says so. A browser draws a run of spaces as one.
+  (whole, shown) = ("A{name}, night 2".words().list().join(" "), card.text("holiday"))
+  kept = shown.words().list().join(" ")
+  expect kept == whole or (kept.strip_suffix("…") is some(start) and whole.starts_with(start))
 }
 
 test "the middle half leaves out the lowest and the highest quarter" {

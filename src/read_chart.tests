@@ -78,7 +78,7 @@ fn unescaped(source: Str) -> Text {
 
 pub fn Banner.text(self) -> Text { @lines.map(line => line.text).join("") }
 
-fn panel(source: Str) -> Panel {
+pub fn panel(source: Str) -> Panel {
   place = between(source, "translate(", ")").words().map(word => whole(word))
   card = after(source, `class="card"`)
   Panel {
