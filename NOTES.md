@@ -90,7 +90,9 @@
 - A night with two holidays is matched with both.
 - February 29 has the season of the 28th, so it doesn't count as one of a season's days.
 - The median of an even number of counts is the mean of the middle two, rounded down.
-- A holiday's name that's too long for its panel is cut short. The tooltip and the table have all of it.
+- A holiday's name is cut short enough to clear the count of matches, going by its letters' widths. The tooltip
+  and the table have all of it. The widths depend on the viewer's fonts, so a name that's long or isn't all
+  ASCII is squeezed or stretched to the width that was allowed for it.
 - A night with no forecast still shows its curve and any matches, and a closed night shows its curve.
 - An open night of known size has a line at that size, within its panel's scale, and shows the size and any
   occupancy. Sell-outs and closed nights are marked in words and by color. A hotel's heading counts each

@@ -280,10 +280,12 @@ fn expect_labels(panel: Panel, night: Worked) {
   count = night.matches.size.with_noun("match", "matches")
   expect panel.source.contains(">{count}<")
 
-  // The caption has room for a letter in every 7 pixels, and the tooltip has the whole name.
-  room = (panel.width - 24) / 7 - count.size
-  expect panel.text("holiday")
-    == if night.holiday.size <= room { night.holiday } else { "{night.holiday[..room - 1]}…" }
+  // The count takes 6 pixels a letter. The caption has as much of the name as fits beside that, and
+  // the tooltip has all of it.
+  room = 100 * (panel.width - 24 - 6 * count.size)
+  cuts = List.filled_by(night.holiday.size, size => "{night.holiday[..size]}…") + [night.holiday]
+  expect cuts.last_where(cut => read_chart.measure(cut) <= room) == panel.text("holiday")
+  expect panel.caption_gap() >= 400
   expect panel.tooltip().lines()[0]
     == "{short_date(night.date)} {night.date.year} {night.holiday}".trim()
 
@@ -1534,5 +1536,15 @@ test "a holiday's name in capitals stops short of the count of matches" with sce
     expect panels[1].tooltip() == "Sat 4 Apr 2026 COMMONWEALTH GAMES, night 2"
     expect panels[1].text("holiday").starts_with("COMMONWEALTH G")
     for panel in panels { expect panel.caption_gap() >= 400 }
+  })
+}
+
+test "a holiday's name that fits stays whole" with scenarios {
+  with_tool(() => {
+    name = each("Easter", "Boat Show", "عيد الأضحى", "ראש השנה", "Пасха", "春节")
+    scenarios.write_file("days", "date,holiday\n2026-03-24,{name}\n2026-03-25,{name}")
+    options = each("", "--last-year")
+    caption = read_chart.page(chart_with(options)).sections[0].panels[1].text("holiday")
+    expect caption.contains(name) and caption.ends_with(", night 2")
   })
 }

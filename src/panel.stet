@@ -1,7 +1,6 @@
 // Draws one coming night: its curve over its matches' band, its forecast and any curve of last
 // year's.
 import markup
-import unicode
 import ./forecasts { Forecast }
 import ./lettering { Font }
 import ./pace { ComingNight }
@@ -11,8 +10,11 @@ import ./wording
 
 pub data Frame { x: Int, y: Int, width: Int, height: Int }
 
-// About how wide a letter of a caption is, in pixels.
-const letter_width = 7
+// These are in pixels. The width of a letter in the count of matches includes a share of the gap
+// before it.
+const digit_width = 7
+const count_letter_width = 6
+const holiday_font_size = 12
 
 const note_font = Font { size: 12, letter_percent: 50 }
 
@@ -65,7 +67,7 @@ fn plot_in(
 ) -> Plot {
   // A size or last year's curve may stretch the scale to a million, so the labels on either side
   // get more room for each digit after the fourth.
-  extra = if fits_text { letter_width * max("{max_rooms}".size - 4, 0) } else { 0 }
+  extra = if fits_text { digit_width * max("{max_rooms}".size - 4, 0) } else { 0 }
   Plot {
     left: 38 + extra,
     right: frame.width - 42 - extra,
@@ -190,10 +192,19 @@ fn figures(coming: ComingNight) -> Text {
 
 fn caption(coming: ComingNight, frame: Frame) -> Html {
   count = coming.matches.size.with_noun("match", "matches")
-  room = (frame.width - 24) / letter_width - count.size
+  room = frame.width - 24 - count_letter_width * count.size
+  name = lettering.cut_bold(coming.night.holiday_label(), holiday_font_size, room)
   y = frame.height - 10
+  holiday: Html = if name.is_in_doubt {
+    """
+      <text class="holiday" x="12" y="{y}" textLength="{name.width}" lengthAdjust="spacingAndGlyphs">{name.text}</text>
+      """
+  } else {
+    "<text class=\"holiday\" x=\"12\" y=\"{y}\">{name.text}</text>"
+  }
+
   """
-    <text class="holiday" x="12" y="{y}">{unicode.truncate(coming.night.holiday_label(), room)}</text>
+    {holiday}
     <text class="tick end" x="{frame.width - 12}" y="{y}">{count}</text>
     """
 }

@@ -53,7 +53,7 @@ test "the band is drawn first, so that it hides nothing" {
 test "a long holiday name stops short of the count of matches" {
   holiday = HolidayNight { name: "x".repeat(60), key: "x", position: 1 }
   svg = drawn(ComingNight { ..tuesday(), night: Night { ..tuesday().night, holidays: [holiday] } })
-  expect svg.contains(">{"x".repeat(26)}…</text>")
+  expect svg.contains(">{"x".repeat(28)}…</text>")
 }
 
 type PanelWidth = Int where 232 <= it <= 1690
