@@ -1548,3 +1548,34 @@ test "a holiday's name that fits stays whole" with scenarios {
     expect caption.contains(name) and caption.ends_with(", night 2")
   })
 }
+
+// Letters and digits that run from right to left, and marks that change the direction of text.
+const turning = "אבع٣ܐހߊࢠﭏﷲﺏ𐤀𞤀\u{200f}\u{61c}\u{202a}\u{202b}\u{202c}\u{202d}\u{202e}"
+
+type ShortName = List<u8> where it.size <= 4
+
+test "no name can reorder the words and numbers beside it" (picks: ShortName, last_year: Bool)
+    with scenarios {
+  with_tool(() => {
+    letters = "{turning}\u{2066}\u{2067}\u{2068}\u{2069}\u{2029}\u{85}\n 7(é".char_list()
+    name = "\"A" + picks.map(at => "{letters[Int(at) % letters.size]}").join("") + "z\""
+    scenarios.write_file("rooms", inn_ledger.replace("Inn", name))
+    scenarios.write_file(
+      "days",
+      "date,holiday\n2026-03-23,{name}\n2026-03-24,{name}\n2026-03-24,1 May",
+    )
+
+    svg = chart_with(if last_year { "--nights 1 --last-year" } else { "--nights 1" })
+    panel = read_chart.page(svg).sections[0].panels[0]
+    for (line, ending) in [
+      (read_chart.between(svg, `<text class="hotel"`, "</tspan></text>"), "1 with no forecast"),
+      (panel.text("holiday"), ", night 2 + 1 May"),
+      (panel.tooltip(), ", night 2 + 1 May"),
+    ] {
+      // The heading's own line break is drawn as a space.
+      outside = read_chart.outside_isolates(line.replace("\n<tspan", " <tspan"))
+      expect outside.ends_with(ending)
+      expect not turning.char_list().any(letter => outside.contains("{letter}"))
+    }
+  })
+}

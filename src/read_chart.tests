@@ -22,7 +22,7 @@ fn after(text: Str, start: Str) -> Text {
   rest
 }
 
-fn between(text: Str, start: Str, end: Str) -> Text { after(text, start).cut_text(end).0 }
+pub fn between(text: Str, start: Str, end: Str) -> Text { after(text, start).cut_text(end).0 }
 fn attribute(tag: Str, name: Str) -> Text { between(tag, " {name}=\"", "\"") }
 fn whole(text: Str) -> Int { text.to_int() else panic("{text} isn't a whole number") }
 fn number(text: Str) -> F64 { text.to_float() else panic("{text} isn't a number") }
@@ -199,4 +199,20 @@ pub fn Panel.caption_gap(self) -> Int {
   (digits, word) = between(rest, ">", "<").cut(' ')
   count = 557 * digits.size + if word == "match" { 3001 } else { 4058 }
   100 * (whole(attribute(rest, "x")) - whole(attribute(tag, "x"))) - name - count
+}
+
+// What's left of a line without the parts that Unicode's isolates set apart. A browser orders those
+// parts by themselves, and the end of a paragraph ends them all.
+pub fn outside_isolates(line: Str) -> Text {
+  var outside = "", depth = 0
+  for char in line.chars {
+    match char {
+      '\u{2066}'..='\u{2068}' => depth += 1
+      '\u{2069}' => depth = max(depth - 1, 0)
+      '\n' | '\u{85}' | '\u{2029}' => depth = 0
+      else => if depth == 0 { outside.push_char(char) }
+    }
+  }
+
+  outside
 }
