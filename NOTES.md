@@ -23,6 +23,7 @@
 13. `--last-year` changes no match, forecast, outlook or warning.
 14. Respelling a name in case, with `I`, `İ` or `ı` for `i`, with other spaces, or with `’` for `'`, changes no
     count, match or forecast.
+15. On the chart, a name never covers or reorders the words and numbers beside it.
 
 ## Other rules
 - A forecast needs three matches, and a season is the 21 days on either side of the night's date, in any
@@ -93,6 +94,8 @@
 - A holiday's name is cut short enough to clear the count of matches, going by its letters' widths. The tooltip
   and the table have all of it. The widths depend on the viewer's fonts, so a name that's long or isn't all
   ASCII is squeezed or stretched to the width that was allowed for it.
+- On the chart, a name that's written from right to left reads in its own direction, in the place where any
+  other name would be. Headings, captions and tooltips leave out a name's invisible direction controls.
 - A night with no forecast still shows its curve and any matches, and a closed night shows its curve.
 - An open night of known size has a line at that size, within its panel's scale, and shows the size and any
   occupancy. Sell-outs and closed nights are marked in words and by color. A hotel's heading counts each

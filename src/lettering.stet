@@ -1,4 +1,4 @@
-// Keeps a line of the chart's text in its place, by making it smaller or cutting it short.
+// Keeps the chart's text in its place, by making it smaller, cutting it short or setting it apart.
 import markup
 import unicode
 
@@ -65,6 +65,25 @@ pub fn cut_bold(text: Str, size: Size, room: Int) -> CutText {
   // Without Arial, a browser may use a font that's half as wide again.
   width = hundredths.ceil_div(100)
   CutText { text: shown, width, is_in_doubt: not shown.is_ascii() or 3 * width > 2 * room }
+}
+
+// Unicode keeps these blocks for scripts that run from right to left.
+fn is_right_to_left(char: Char) -> Bool {
+  char is '\u{590}'..='\u{8ff}' | '\u{200f}' | '\u{fb1d}'..='\u{fdff}' | '\u{fe70}'..='\u{fefc}'
+    or char is '\u{10800}'..='\u{10fff}' | '\u{1e800}'..='\u{1efff}'
+}
+
+// These begin or end a stretch of text that has its own direction.
+fn is_direction_control(char: Char) -> Bool {
+  char is '\u{202a}'..='\u{202e}' | '\u{2066}'..='\u{2069}'
+}
+
+// A browser would draw the numbers after a Hebrew or Arabic name on its far side, so such a name
+// goes in one of Unicode's isolates. It loses any control or line break that could end that early.
+pub fn set_apart(name: Str) -> Text {
+  plain = unicode.split_where(name, is_direction_control).join("")
+  if not plain.char_list().any(is_right_to_left) { return plain }
+  "\u{2068}{unicode.words(plain).join(" ")}\u{2069}"
 }
 
 test "text is cut by the width of its letters, each with its accents" {

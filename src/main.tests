@@ -1579,3 +1579,12 @@ test "no name can reorder the words and numbers beside it" (picks: ShortName, la
     }
   })
 }
+
+test "a Hebrew hotel's heading has its name, set apart, and then its counts" with scenarios {
+  with_tool(() => {
+    section = games_chart("מלון הנמל")
+    expect section.name == "\u{2068}מלון הנמל\u{2069}"
+    expect section.headline == "14 nights · 0 weak · 14 with no forecast"
+    for panel in section.panels { expect panel.caption_gap() >= 400 }
+  })
+}

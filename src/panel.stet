@@ -2,6 +2,7 @@
 // year's.
 import markup
 import ./forecasts { Forecast }
+import ./holidays { HolidayNight, Night }
 import ./lettering { Font }
 import ./pace { ComingNight }
 import ./plot { Plot }
@@ -190,10 +191,15 @@ fn figures(coming: ComingNight) -> Text {
   "{coming.held_now()} held · likely {forecast.likely} · usual {forecast.usual}"
 }
 
+fn holiday_label(night: Night) -> Text {
+  apart = night.holidays.map(each => HolidayNight { ..each, name: lettering.set_apart(each.name) })
+  Night { ..night, holidays: apart }.holiday_label()
+}
+
 fn caption(coming: ComingNight, frame: Frame) -> Html {
   count = coming.matches.size.with_noun("match", "matches")
   room = frame.width - 24 - count_letter_width * count.size
-  name = lettering.cut_bold(coming.night.holiday_label(), holiday_font_size, room)
+  name = lettering.cut_bold(holiday_label(coming.night), holiday_font_size, room)
   y = frame.height - 10
   holiday: Html = if name.is_in_doubt {
     """
@@ -210,7 +216,7 @@ fn caption(coming: ComingNight, frame: Frame) -> Html {
 }
 
 fn tooltip(coming: ComingNight) -> Text {
-  var text: Text = "{wording.full_date(coming.night.date)} {coming.night.holiday_label()}".trim()
+  var text: Text = "{wording.full_date(coming.night.date)} {holiday_label(coming.night)}".trim()
   if coming.year_before is some(past) {
     text.add("\nLast year: {wording.full_date(past.night.date)}")
   }
