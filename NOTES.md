@@ -1,11 +1,7 @@
 # Notes
 
 ## Open questions
-- Should `--last-year` be an exception to rules 2 and 3? Its ticket asks for the night 364 days earlier,
-  which would set Easter beside an ordinary night, or an ordinary night beside Easter. The ticket doesn't
-  name those rules, so they stand: a holiday gets last year's same holiday, and an ordinary night gets `-` if
-  the night 364 days earlier was a holiday or is out of its season. That night's date is a day or two
-  off, so `--season 0` gives `-` for every ordinary night, and `--season 1` does so across a leap day.
+None.
 
 ## Rules that must always hold
 1. A curve counts exactly the rooms held on that day, including those changed or canceled later.
@@ -43,6 +39,7 @@
 - The chart's dashed path to the likely count is a forecast, so it's capped too. It still begins at all the
   rooms that are held today.
 - Occupancy is likely as a percentage of the size, rounded down.
+- `--last-year` is no exception to rules 2 and 3.
 - For an ordinary night, last year's is 364 days earlier, if that's an ordinary night in its season. For a
   holiday, it's the same night of the same holiday that's nearest to 364 days earlier, and less than 182 days
   from there. Of two that are as near, it's the earlier. On a night with two holidays, either will do.

@@ -20,7 +20,7 @@ This takes a closer look at one hotel, as it stood on an earlier day:
     tmp/pace tmp/reservations.csv demo/holidays.csv --hotel "Harbor Inn" --as-of 2025-04-16 --nights 4 -o tmp/easter.svg
 
 `--help` lists the options. It exits with 1 for a bad row, 2 for a bad option or a file that can't be
-read, and 3 if output was lost.
+read, and 3 if the table or the chart was lost. A lost warning doesn't change the exit code.
 
 ## What it reads
 
@@ -66,6 +66,11 @@ weren't closed.
 Hotels' and holidays' names are compared and sorted without regard to case, in all three files and in
 `--hotel`. `I`, `İ` and `ı` count as `i`, any run of spaces as one, no-break ones included, and `’` as `'`.
 Other differences, such as an accent or an invisible mark, still make another name. Reservation ids are exact.
+
+These get no warning:
+- A mistyped year in a stay counts as written.
+- Other columns, such as `to` or `end`, are ignored, and a stray quote in one can swallow rows.
+- The latest row's day counts as over, so a morning's export needs `--as-of` the day before.
 
 ## What it shows
 
@@ -159,6 +164,8 @@ Only tested:
   count goes where.
 - That `--last-year` changes no warning.
 - That the chart has just the warnings that are printed, and that they fit, going by their letters' usual widths.
+- That a name doesn't cover or reorder the words beside it. test/labels.sh measures that in Chromium, where it's
+  installed. Accents that are piled high on one letter can still reach the lines above and below.
 - That comparing the nights doesn't take far longer than reading the rows.
 
 To cover those, tests run the whole command on invented chains. They compare the table, the warnings about

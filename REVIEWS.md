@@ -1,5 +1,8 @@
 # Reviews
 
+The bugs below have since been fixed, and the owner has settled the questions. README.md and NOTES.md say what
+holds today.
+
 ## 2027-01-08, after `--last-year` (8495027)
 
 Two small bugs were found, and no wrong sum, lost data or panic. "The demo" is README.md's example.
