@@ -1518,21 +1518,38 @@ test "respelling names, in any file or --hotel, changes nothing else" (seed: u64
   })
 }
 
-// A fortnight's chart, whose first three nights are a holiday with a long name in capitals.
+// A fortnight's chart, whose first three nights are a holiday with a long name in capitals. The
+// hotel's name has to have nine letters, for the table's columns.
 fn games_chart(hotel: Str) -> read_chart.Section {
   holiday_rows = ["03", "04", "05"].map(day => "2026-04-{day},COMMONWEALTH GAMES")
   rows: List<Text> = ["{hotel},R1,booked,2026-04-02,2026-04-03,2026-04-06,9"]
-  result = run_on(rows, "--nights 14 -o c.svg", holiday_rows)
-  expect result.exit_code == 0 and result.stderr == ""
-  expect result.stdout.lines()[3]
-    == "{hotel}  Sat 2026-04-04     9       -      -      -        0  no forecast"
-      + "  COMMONWEALTH GAMES, night 2"
+  stdout = """
+    As of Thu 2026-04-02
+    hotel      night           held  likely  range  usual  matches  outlook      holiday
+    {hotel}  Fri 2026-04-03     9       -      -      -        0  no forecast  COMMONWEALTH GAMES
+    {hotel}  Sat 2026-04-04     9       -      -      -        0  no forecast  COMMONWEALTH GAMES, night 2
+    {hotel}  Sun 2026-04-05     9       -      -      -        0  no forecast  COMMONWEALTH GAMES, night 3
+    {hotel}  Mon 2026-04-06     0       -      -      -        0  no forecast
+    {hotel}  Tue 2026-04-07     0       -      -      -        0  no forecast
+    {hotel}  Wed 2026-04-08     0       -      -      -        0  no forecast
+    {hotel}  Thu 2026-04-09     0       -      -      -        0  no forecast
+    {hotel}  Fri 2026-04-10     0       -      -      -        0  no forecast
+    {hotel}  Sat 2026-04-11     0       -      -      -        0  no forecast
+    {hotel}  Sun 2026-04-12     0       -      -      -        0  no forecast
+    {hotel}  Mon 2026-04-13     0       -      -      -        0  no forecast
+    {hotel}  Tue 2026-04-14     0       -      -      -        0  no forecast
+    {hotel}  Wed 2026-04-15     0       -      -      -        0  no forecast
+    {hotel}  Thu 2026-04-16     0       -      -      -        0  no forecast
+
+    """
+
+  expect run_on(rows, "--nights 14 -o c.svg", holiday_rows) == CommandResult { stdout }
   read_chart.page(scenarios.read_file("c.svg") else panic("the chart was saved")).sections[0]
 }
 
 test "a holiday's name in capitals stops short of the count of matches" with scenarios {
   with_tool(() => {
-    panels = games_chart("Harbor Inn").panels
+    panels = games_chart("Ocean Inn").panels
     expect panels[1].tooltip() == "Sat 4 Apr 2026 COMMONWEALTH GAMES, night 2"
     expect panels[1].text("holiday").starts_with("COMMONWEALTH G")
     for panel in panels { expect panel.caption_gap() >= 400 }
