@@ -169,9 +169,9 @@ pub fn Chain.sizes_file(self) -> Text {
   "hotel,from,rooms\n" + lines.join("\n")
 }
 
-// The rooms list is expected in a file called sizes.
+// The rooms list is expected in a file called rooms.csv.
 pub fn Chain.options(self) -> Text {
-  rooms = if @sizes is none { "" } else { " --rooms sizes" }
+  rooms = if @sizes is none { "" } else { " --rooms rooms.csv" }
   history = if @history_from is some(day) { " --history-from {date(day)}" } else { "" }
   last_year = if @last_year { " --last-year" } else { "" }
   "--as-of {date(@as_of)} --nights {@nights} --days {@days} --season {@season}"

@@ -3,16 +3,14 @@ import random
 import time
 import server/scenarios { CommandResult, run_command, start_command }
 import ./by_hand { Chain, Worked }
+import ./end_to_end/tool { run_on, run_pace, run_sized }
 import ./fixtures { inn_holidays, inn_ledger }
 import ./read_chart { Banner, Page, Panel }
 
-fn with_tool(scene: fn()) {
-  scenarios.run(
-    main,
-    autostart: false,
-    files: [("rooms", inn_ledger), ("days", inn_holidays)],
-    scene,
-  )
+// Runs `scene` on a machine that has the tool, and the Inn's reservations and holidays.
+pub fn with_tool(scene: fn()) {
+  files = [("reservations.csv", inn_ledger), ("holidays.csv", inn_holidays)]
+  scenarios.run(main, autostart: false, files: files.map(z => (z.0, z.1.bytes)), scene)
 }
 
 fn refusal(exit_code: u8, message: Str) -> CommandResult {
@@ -38,14 +36,13 @@ const three_nights = """
 
 // The first night's line, with single spaces.
 fn first_night(options: Str) -> Text {
-  run_command("rooms days {options}").stdout.lines()[2].words().list().join(" ")
+  run_pace("{options}").stdout.lines()[2].words().list().join(" ")
 }
 
 test "it prints a line for each coming night" with scenarios {
   with_tool(() => {
-    expect run_command("rooms days --nights 3")
-      == CommandResult { stdout: three_nights, stderr: from_march }
-    expect run_command("rooms days --days 1").stdout.lines().size == 2 + 28
+    expect run_pace("--nights 3") == CommandResult { stdout: three_nights, stderr: from_march }
+    expect run_pace("--days 1").stdout.lines().size == 2 + 28
   })
 }
 
@@ -62,17 +59,20 @@ test "the options change the comparison" with scenarios {
 
 test "one hotel's nights aren't another's matches" with scenarios {
   with_tool(() => {
-    scenarios.write_file("rooms", "{inn_ledger}Abbey,1,booked,2026-03-01,2026-03-17,2026-03-25,50")
+    scenarios.write_file(
+      "reservations.csv",
+      "{inn_ledger}Abbey,1,booked,2026-03-01,2026-03-17,2026-03-25,50",
+    )
     expect first_night("--nights 1") == "Abbey Tue 2026-03-24 50 - - - 1 no forecast"
-    expect run_command("rooms days --nights 3 --hotel {each("inn", "INN")}")
+    expect run_pace("--nights 3 --hotel {each("inn", "INN")}")
       == CommandResult { stdout: three_nights, stderr: from_march }
   })
 }
 
 test "it says when the records may be stale" with scenarios {
   with_tool(() => {
-    expect run_command("rooms days --as-of 2026-03-23").stderr == from_march
-    result = run_command("rooms days --as-of 2026-03-24")
+    expect run_pace("--as-of 2026-03-23").stderr == from_march
+    result = run_pace("--as-of 2026-03-24")
     expect result.exit_code == 0
     expect result.stderr
       == from_march
@@ -82,14 +82,16 @@ test "it says when the records may be stale" with scenarios {
 
 test "it says when a hotel's rows stop early, though another hotel's go on" with scenarios {
   with_tool(() => {
-    scenarios.write_file("rooms", "{inn_ledger}Abbey,1,booked,2026-03-13,2026-03-17,2026-03-25,50")
+    scenarios.write_file(
+      "reservations.csv",
+      "{inn_ledger}Abbey,1,booked,2026-03-13,2026-03-17,2026-03-25,50",
+    )
     begins = short_export("Abbey", "2026-03-13", "2026-06-11")
     stops = "pace: Abbey: the latest row is dated 2026-03-13, so the days since count as having no bookings\n"
-    expect run_command("rooms days").stderr == begins + stops + from_march
-    expect run_command("rooms days --hotel abbey").stderr == begins + stops
-    expect run_command("rooms days --as-of 2026-03-14").stderr == stops + from_march
-    expect run_command("rooms days {each("--hotel inn", "--as-of 2026-03-13")}").stderr
-      == from_march
+    expect run_pace("").stderr == begins + stops + from_march
+    expect run_pace("--hotel abbey").stderr == begins + stops
+    expect run_pace("--as-of 2026-03-14").stderr == stops + from_march
+    expect run_pace("{each("--hotel inn", "--as-of 2026-03-13")}").stderr == from_march
   })
 }
 
@@ -97,41 +99,43 @@ test "it says when one stray row makes matches of the nights before the records"
   with_tool(() => {
     // The year is mistyped, or else the export has one guest who has lived there all along.
     departure = each("2025-03-03", "2026-04-01")
-    scenarios.write_file("rooms", "{inn_ledger}Inn,7,booked,2025-03-01,2025-03-02,{departure},1")
+    scenarios.write_file(
+      "reservations.csv",
+      "{inn_ledger}Inn,7,booked,2025-03-01,2025-03-02,{departure},1",
+    )
     expect first_night("").ends_with(" strong")
-    expect run_command("rooms days").stderr
+    expect run_pace("").stderr
       == short_export("Inn", "2025-03-01", "2025-05-30")
         + "pace: Inn: no stay began from 2025-03-03 to 2026-03-02, yet some of those nights are matches;"
         + " if the rows are wrong, mend them or give --history-from\n"
 
     expect first_night("--history-from 2026-03-03").ends_with(" WEAK")
-    expect run_command("rooms days --history-from 2026-03-03").stderr == ""
+    expect run_pace("--history-from 2026-03-03").stderr == ""
   })
 }
 
 test "each mistake has its message and its exit code" with scenarios {
   with_tool(() => {
-    expect run_command("days rooms")
-      == refusal(1, "days, line 1: the header has no column called hotel")
-    expect run_command("rooms x") == refusal(2, "\"x\": no such file or folder")
-    expect run_command("rooms days --hotel Ritz") == refusal(2, "no hotel is called Ritz")
-    expect run_command("rooms days --as-of 9999-12-20")
-      == refusal(2, "the coming nights run past the year 9999")
-    expect run_command("rooms days --min-matches 0").exit_code == 2
+    expect run_command("holidays.csv reservations.csv")
+      == refusal(1, "holidays.csv, line 1: the header has no column called hotel")
+    expect run_command("reservations.csv x") == refusal(2, "\"x\": no such file or folder")
+    expect run_pace("--hotel Ritz") == refusal(2, "no hotel is called Ritz")
+    expect run_pace("--as-of 9999-12-20") == refusal(2, "the coming nights run past the year 9999")
+    expect run_pace("--min-matches 0").exit_code == 2
     expect run_command("--help").stdout.contains("usage")
   })
 }
 
 test "a reader that goes away ends the tool with 141" with scenarios {
   with_tool(() => {
-    process = start_command("rooms days")
+    process = start_command("reservations.csv holidays.csv")
     process.close_output()
     expect process.wait_for_exit(1m) == 141
   })
 }
 
 fn chart_with(options: Str) -> Text {
-  expect run_command("rooms days -o chart.svg {options}").exit_code == 0
+  expect run_pace("-o chart.svg {options}").exit_code == 0
   scenarios.read_file("chart.svg") else panic("the chart was saved")
 }
 
@@ -155,8 +159,8 @@ test "a chart with no rooms at all can be drawn" with scenarios {
 
 test "a name can't break the chart" with scenarios {
   with_tool(() => {
-    scenarios.write_file("rooms", inn_ledger.replace("Inn", "B&B <i>\u{1}"))
-    scenarios.write_file("days", inn_holidays.replace("Fair", "</title><i>"))
+    scenarios.write_file("reservations.csv", inn_ledger.replace("Inn", "B&B <i>\u{1}"))
+    scenarios.write_file("holidays.csv", inn_holidays.replace("Fair", "</title><i>"))
     svg = chart_with("")
     expect svg.contains("B&amp;B &lt;i&gt;\u{fffd}") and not svg.contains("<i>")
   })
@@ -164,8 +168,8 @@ test "a name can't break the chart" with scenarios {
 
 test "a name can't break a warning" with scenarios {
   with_tool(() => {
-    scenarios.write_file("rooms", inn_ledger.replace("Inn", "\"Café\n\u{1b}[2J\""))
-    stderr = run_command("rooms days --as-of 2026-03-24").stderr
+    scenarios.write_file("reservations.csv", inn_ledger.replace("Inn", "\"Café\n\u{1b}[2J\""))
+    stderr = run_pace("--as-of 2026-03-24").stderr
     expect stderr.lines().size == 2 and stderr.lines().all(line => line.starts_with("pace: Café"))
     expect not stderr.contains("\u{1b}")
   })
@@ -173,10 +177,10 @@ test "a name can't break a warning" with scenarios {
 
 test "the chart never replaces an input" with scenarios {
   with_tool(() => {
-    expect run_command("rooms days -o {each("./rooms", "days")}")
+    expect run_pace("-o {each("./reservations.csv", "holidays.csv")}")
       == refusal(2, "--out is one of the inputs")
-    expect scenarios.read_file("rooms") == inn_ledger
-      and scenarios.read_file("days") == inn_holidays
+    expect scenarios.read_file("reservations.csv") == inn_ledger
+      and scenarios.read_file("holidays.csv") == inn_holidays
   })
 }
 
@@ -184,7 +188,7 @@ test "a chart that can't be saved is reported, and the old one is kept" with sce
   with_tool(() => {
     old_chart = chart_with("--nights 1")
     scenarios.main_host().edit_disk(disk => disk.free_bytes = 0)
-    expect run_command("rooms days -o chart.svg") == CommandResult {
+    expect run_pace("-o chart.svg") == CommandResult {
       exit_code: 3,
       stderr: "{from_march}pace: the chart wasn't saved: \"chart.svg\": the disk is full\n",
     }
@@ -195,13 +199,14 @@ test "a chart that can't be saved is reported, and the old one is kept" with sce
 
 test "a bad row in either file stops the run, even if it's after --as-of" with scenarios {
   with_tool(() => {
-    command = "rooms days --as-of 2026-03-16 -o chart.svg"
-    scenarios.write_file("days", "{inn_holidays}2026-13-01,Fair")
-    expect run_command(command)
-      == refusal(1, "days, line 5: date: must be a date, such as 2026-01-02")
-    scenarios.write_file("days", inn_holidays)
-    scenarios.write_file("rooms", "{inn_ledger}Inn,5,canceled,2026-04-01,,,")
-    expect run_command(command) == refusal(1, "rooms, line 12: reservation 5 is canceled twice")
+    options = "--as-of 2026-03-16 -o chart.svg"
+    scenarios.write_file("holidays.csv", "{inn_holidays}2026-13-01,Fair")
+    expect run_pace(options)
+      == refusal(1, "holidays.csv, line 5: date: must be a date, such as 2026-01-02")
+    scenarios.write_file("holidays.csv", inn_holidays)
+    scenarios.write_file("reservations.csv", "{inn_ledger}Inn,5,canceled,2026-04-01,,,")
+    expect run_pace(options)
+      == refusal(1, "reservations.csv, line 12: reservation 5 is canceled twice")
     expect scenarios.read_file("chart.svg") is none
   })
 }
@@ -212,9 +217,9 @@ test "the defaults and the limits are those that the notes give" with scenarios 
     help = run_command("--help").stdout
     expect help.contains("(0 to 182) (21 by default)") and help.contains("(15 by default)")
     expect help.contains("(at least 1) (3 by default)")
-    expect run_command("rooms days --nights 732").exit_code == 2
-    expect run_command("rooms days --days 732").exit_code == 2
-    expect run_command("rooms days --days 731 --nights 3")
+    expect run_pace("--nights 732").exit_code == 2
+    expect run_pace("--days 732").exit_code == 2
+    expect run_pace("--days 731 --nights 3")
       == CommandResult { stdout: three_nights, stderr: from_march }
   })
 }
@@ -223,7 +228,7 @@ test "the calendar's first and last nights can be shown" with scenarios {
   with_tool(() => {
     expect chart_with("--as-of 0000-01-01 --nights 1").contains("Sun 2 Jan 0")
     scenarios.write_file(
-      "rooms",
+      "reservations.csv",
       "{fixtures.ledger_header}Inn,1,booked,9999-12-01,9999-12-01,9999-12-31,2",
     )
     expect first_night("--as-of 9999-12-30 --nights 1") == "Inn Fri 9999-12-31 0 0 0-0 2 3 WEAK"
@@ -232,9 +237,9 @@ test "the calendar's first and last nights can be shown" with scenarios {
 
 test "it says when a row's date is in the future" with scenarios {
   with_tool(() => {
-    scenarios.write_file("rooms", "{inn_ledger}Inn,4,canceled,2062-03-23,,,")
-    expect run_command("rooms days").stderr.contains("dated 2062-03-23, which is in the future")
-    expect run_command("rooms days --nights 3 --as-of 2026-03-23")
+    scenarios.write_file("reservations.csv", "{inn_ledger}Inn,4,canceled,2062-03-23,,,")
+    expect run_pace("").stderr.contains("dated 2062-03-23, which is in the future")
+    expect run_pace("--nights 3 --as-of 2026-03-23")
       == CommandResult { stdout: three_nights, stderr: from_march }
   })
 }
@@ -246,16 +251,16 @@ expect date_warning(none, fixtures.date("2026-03-25"), fixtures.date("2026-03-23
 fn install_chain(seed: u64) -> Chain {
   var rng = random.new(seed)
   chain = by_hand.invent(edit rng)
-  scenarios.write_file("rooms", chain.reservations_file(edit rng))
-  scenarios.write_file("days", chain.holidays_file())
-  scenarios.write_file("sizes", chain.sizes_file())
+  scenarios.write_file("reservations.csv", chain.reservations_file(edit rng))
+  scenarios.write_file("holidays.csv", chain.holidays_file())
+  scenarios.write_file("rooms.csv", chain.sizes_file())
   chain
 }
 
 test "the table agrees with one that's worked out by hand" (seed: u64) with scenarios {
   with_tool(() => {
     chain = install_chain(seed)
-    result = run_command("rooms days {chain.options()}")
+    result = run_pace("{chain.options()}")
     expect result.exit_code == 0
     expect result.stdout.lines()[2..].map(line => line.words().list().join(" "))
       == by_hand.hotels.flat_map(hotel => chain.work_out(hotel)).map(night => chain.line(night))
@@ -265,7 +270,7 @@ test "the table agrees with one that's worked out by hand" (seed: u64) with scen
 test "each hotel gets the warnings that its own rows call for" (seed: u64) with scenarios {
   with_tool(() => {
     chain = install_chain(seed)
-    result = run_command("rooms days {chain.options()}")
+    result = run_pace("{chain.options()}")
     expect result.stderr.lines().join("\n") == chain.warnings().join("\n")
   })
 }
@@ -408,25 +413,18 @@ test "the chart, read by its axes, agrees with what's worked out by hand" (seed:
   })
 }
 
-// Runs the tool on these reservations and holidays, which are given without their headers.
-fn run_on(rows: [Str], options: Str, holiday_rows: [Str] = []) -> CommandResult {
-  scenarios.write_file("rooms", fixtures.ledger_header + rows.join("\n"))
-  scenarios.write_file("days", "date,holiday\n{holiday_rows.join("\n")}")
-  run_command("rooms days {options}")
-}
-
 test "a cancellation of part of a stay is refused, on its own line" with scenarios {
   with_tool(() => {
     booked = "Inn,G,booked,2026-03-01,2026-03-24,2026-03-26,12"
     message = "reservation G is canceled only in part; use a change"
     expect run_on([booked, "Inn,G,canceled,2026-03-23,,,2"], "--nights 2")
-      == refusal(1, "rooms, line 3: {message}")
+      == refusal(1, "reservations.csv, line 3: {message}")
 
     // This one names the stay as it was booked, but a change has made it longer since.
     canceled = "Inn,G,canceled,2026-03-23,2026-03-24,2026-03-26,12"
     changed = "Inn,G,changed,2026-03-10,2026-03-24,2026-03-28,12"
     expect run_on([canceled, booked, changed], "--nights 2 {each("", "--as-of 2026-03-05")}")
-      == refusal(1, "rooms, line 2: {message}")
+      == refusal(1, "reservations.csv, line 2: {message}")
   })
 }
 
@@ -463,8 +461,10 @@ test "a cancellation of part of a stay is refused, even if its rooms are negativ
       "Inn,G,canceled,2026-03-23,2026-03-24,2026-03-26,-2",
     ]
 
-    expect run_on(rows, "--nights 2")
-      == refusal(1, "rooms, line 3: reservation G is canceled only in part; use a change")
+    expect run_on(rows, "--nights 2") == refusal(
+      1,
+      "reservations.csv, line 3: reservation G is canceled only in part; use a change",
+    )
   })
 }
 
@@ -574,10 +574,10 @@ test "any list gets a warning for just the holidays that it may have left out" (
     chain.sizes = none
     chain.nights = 1 + rng.below(if rng.chance(0.2) { 731 } else { 30 })
     chain.holidays = by_hand.patchy_holidays(edit rng, chain.as_of, chain.nights)
-    scenarios.write_file("days", chain.holidays_file())
+    scenarios.write_file("holidays.csv", chain.holidays_file())
 
     // The Inn's rows are all later, so it has no warnings of its own.
-    result = run_command("rooms days {chain.options()}")
+    result = run_pace("{chain.options()}")
     expect result.exit_code == 0
     expect result.stderr.lines().join("\n") == chain.unlisted_holidays().join("\n")
   })
@@ -627,7 +627,7 @@ fn expect_readable(banners: [Banner], top: Int, page: Page) -> Int {
 
 // Runs the tool, and checks its chart against the warnings that it printed.
 fn expect_warnings_on_chart(options: Str) -> Page {
-  result = run_command("rooms days -o chart.svg {options}")
+  result = run_pace("-o chart.svg {options}")
   expect result.exit_code == 0
   page = read_chart.page(scenarios.read_file("chart.svg") else panic("the chart was saved"))
   banners = page.banners + page.sections.flat_map(section => section.banners)
@@ -655,7 +655,7 @@ test "the chart has just the warnings that are printed, each in its place" (seed
     var rng = random.new(seed)
     var chain = install_chain(seed)
     chain.holidays += by_hand.patchy_holidays(edit rng, chain.as_of, chain.nights)
-    scenarios.write_file("days", chain.holidays_file())
+    scenarios.write_file("holidays.csv", chain.holidays_file())
 
     page = expect_warnings_on_chart(chain.options() + ["", " --hotel inn"][rng.below(2)])
     expect page.banners.map(banner => "pace: {banner.text()}")
@@ -671,8 +671,8 @@ fn expect_name_to_fit(name: Str) {
   cell = "\"{name.replace("\"", "\"\"")}\""
   stray = "Inn,7,booked,2025-03-01,2025-03-02,2025-03-03,1"
   late = "Ritz,1,booked,2062-03-23,2062-03-24,2062-03-25,1"
-  scenarios.write_file("rooms", "{inn_ledger}{stray}\n{late}".replace("Inn", cell))
-  scenarios.write_file("days", "date,holiday\n2061-04-01,{cell}")
+  scenarios.write_file("reservations.csv", "{inn_ledger}{stray}\n{late}".replace("Inn", cell))
+  scenarios.write_file("holidays.csv", "date,holiday\n2061-04-01,{cell}")
   page = expect_warnings_on_chart("--nights 1")
   expect page.banners.size == 2 and page.sections.sum(section => section.banners.size) == 4
 }
@@ -717,7 +717,7 @@ test "a day-use booking holds no room, and doesn't begin the records" with scena
 
     expect run_on(rows, "--nights 1") == CommandResult { stdout }
     expect run_on(["Inn,A,booked,2026-03-23,2026-03-25,2026-03-24,1"], "--nights 1")
-      == refusal(1, "rooms, line 2: departure: can't be before the arrival")
+      == refusal(1, "reservations.csv, line 2: departure: can't be before the arrival")
   })
 }
 
@@ -727,24 +727,26 @@ test "a day-use booking is canceled like any other" with scenarios {
     whole = each(",,", "2026-03-24,2026-03-24,4")
     expect run_on([booked, "Inn,A,canceled,2026-03-06,{whole}"], "").exit_code == 0
     part = each(",,3", ",,-3", "2026-03-25,,", ",2026-03-23,")
-    expect run_on([booked, "Inn,A,canceled,2026-03-06,{part}"], "")
-      == refusal(1, "rooms, line 3: reservation A is canceled only in part; use a change")
+    expect run_on([booked, "Inn,A,canceled,2026-03-06,{part}"], "") == refusal(
+      1,
+      "reservations.csv, line 3: reservation A is canceled only in part; use a change",
+    )
   })
 }
 
 // The table, and what's drawn in each panel. A new row may end a warning, which moves the panels.
 fn nights_from(file: Str, options: Str) -> (Text, List<Text>) {
-  scenarios.write_file("rooms", file)
+  scenarios.write_file("reservations.csv", file)
   panels = read_chart.page(chart_with(options)).sections.flat_map(section => section.panels)
-  (run_command("rooms days {options}").stdout, panels.map(panel => panel.drawing()))
+  (run_pace("{options}").stdout, panels.map(panel => panel.drawing()))
 }
 
 test "day-use bookings change no count, match or forecast" (seed: u64) with scenarios {
   with_tool(() => {
     var rng = random.new(seed)
     chain = by_hand.invent(edit rng)
-    scenarios.write_file("days", chain.holidays_file())
-    scenarios.write_file("sizes", chain.sizes_file())
+    scenarios.write_file("holidays.csv", chain.holidays_file())
+    scenarios.write_file("rooms.csv", chain.sizes_file())
 
     file = chain.reservations_file(edit rng)
     var more = ""
@@ -753,44 +755,33 @@ test "day-use bookings change no count, match or forecast" (seed: u64) with scen
   })
 }
 
-// As `run_on`, with a rooms list too.
-fn run_sized(
-  rows: [Str],
-  size_rows: [Str],
-  options: Str,
-  holiday_rows: [Str] = [],
-) -> CommandResult {
-  scenarios.write_file("sizes", "hotel,from,rooms\n{size_rows.join("\n")}")
-  run_on(rows, "--rooms sizes {options}", holiday_rows)
-}
-
 test "a rooms list fails as the other files do" with scenarios {
   with_tool(() => {
-    expect run_command("rooms days --rooms x") == refusal(2, "\"x\": no such file or folder")
-    expect run_command("rooms days --rooms days")
-      == refusal(1, "days, line 1: the header has no column called hotel")
+    expect run_pace("--rooms x") == refusal(2, "\"x\": no such file or folder")
+    expect run_pace("--rooms holidays.csv")
+      == refusal(1, "holidays.csv, line 1: the header has no column called hotel")
     expect run_sized([one_stay], ["Inn,2026-01-01,20", "INN,2026-01-01,20"], "")
-      == refusal(1, "sizes, line 3: INN already has a row for 2026-01-01")
+      == refusal(1, "rooms.csv, line 3: INN already has a row for 2026-01-01")
   })
 }
 
 test "the chart never replaces the rooms list" with scenarios {
   with_tool(() => {
-    expect run_sized([one_stay], ["Inn,2026-01-01,20"], "-o {each("sizes", "./sizes")}")
+    expect run_sized([one_stay], ["Inn,2026-01-01,20"], "-o {each("rooms.csv", "./rooms.csv")}")
       == refusal(2, "--out is one of the inputs")
-    expect scenarios.read_file("sizes") == "hotel,from,rooms\nInn,2026-01-01,20"
+    expect scenarios.read_file("rooms.csv") == "hotel,from,rooms\nInn,2026-01-01,20"
   })
 }
 
 test "a closed or much smaller night is no match, and a closed night has none" with scenarios {
   with_tool(() => {
     scenarios.write_file(
-      "sizes",
+      "rooms.csv",
       "hotel,from,rooms\nInn,2026-03-10,{each(0, 14)}\nInn,2026-03-11,20",
     )
-    expect first_night("--rooms sizes") == "Inn Tue 2026-03-24 3 - - - 20 - 2 no forecast"
-    scenarios.write_file("sizes", "hotel,from,rooms\nInn,2026-03-24,0")
-    expect first_night("--rooms sizes") == "Inn Tue 2026-03-24 3 - - - 0 - 0 closed"
+    expect first_night("--rooms rooms.csv") == "Inn Tue 2026-03-24 3 - - - 20 - 2 no forecast"
+    scenarios.write_file("rooms.csv", "hotel,from,rooms\nInn,2026-03-24,0")
+    expect first_night("--rooms rooms.csv") == "Inn Tue 2026-03-24 3 - - - 0 - 0 closed"
   })
 }
 
@@ -1276,8 +1267,8 @@ test "a night that isn't over is nobody's last year" with scenarios {
 test "--last-year changes no other column, and no warning" (seed: u64) with scenarios {
   with_tool(() => {
     chain = install_chain(seed)
-    plain = run_command("rooms days {Chain { ..chain, last_year: false }.options()}")
-    fuller = run_command("rooms days {Chain { ..chain, last_year: true }.options()}")
+    plain = run_pace("{Chain { ..chain, last_year: false }.options()}")
+    fuller = run_pace("{Chain { ..chain, last_year: true }.options()}")
     expect fuller.exit_code == 0 and fuller.stderr == plain.stderr
     expect fuller.stdout.lines()[2..].map(line => {
       cells = line.words().list()
@@ -1288,8 +1279,8 @@ test "--last-year changes no other column, and no warning" (seed: u64) with scen
 
 test "the legend explains last year's line, after the size's if that's there" with scenarios {
   with_tool(() => {
-    scenarios.write_file("sizes", "hotel,from,rooms\nInn,2026-01-01,20")
-    (options, x) = each(("", 954), ("--rooms sizes", 1404))
+    scenarios.write_file("rooms.csv", "hotel,from,rooms\nInn,2026-01-01,20")
+    (options, x) = each(("", 954), ("--rooms rooms.csv", 1404))
     svg = chart_with("{options} --last-year")
     expect svg.contains("translate({x} 100)") and svg.contains(".last_year \{")
     expect svg.contains(`<path class="last_year"`) and svg.contains(">Last year’s night")
@@ -1344,8 +1335,8 @@ test "any hotel whose rows begin too near a match is warned of, and no other" (s
     var rng = random.new(seed)
     var chain = install_chain(seed)
     chain.book_early(edit rng)
-    scenarios.write_file("rooms", chain.reservations_file(edit rng))
-    result = run_command("rooms days {chain.options()}")
+    scenarios.write_file("reservations.csv", chain.reservations_file(edit rng))
+    result = run_pace("{chain.options()}")
     expect result.exit_code == 0
     expect result.stderr.lines().join("\n") == chain.warnings().join("\n")
   })
@@ -1362,10 +1353,13 @@ test "the earliest row may be fewer than 90 days from the calendar's end" with s
 test "--history-from ends the warning of the earliest row, from the date that it gives"
     with scenarios {
   with_tool(() => {
-    scenarios.write_file("rooms", "{inn_ledger}Inn,7,booked,2025-12-10,2026-06-01,2026-06-02,1")
-    expect run_command("rooms days --history-from 2026-03-09").stderr
+    scenarios.write_file(
+      "reservations.csv",
+      "{inn_ledger}Inn,7,booked,2025-12-10,2026-06-01,2026-06-02,1",
+    )
+    expect run_pace("--history-from 2026-03-09").stderr
       == short_export("Inn", "2025-12-10", "2026-03-10")
-    expect run_command("rooms days --history-from 2026-03-10").stderr == ""
+    expect run_pace("--history-from 2026-03-10").stderr == ""
   })
 }
 
@@ -1488,7 +1482,11 @@ fn plainly_spelled(output: Str) -> List<Text> {
 
 // The table and the warnings, once each use of a name has been through `spell`.
 fn run_spelled(chain: Chain, ledger_file: Str, hotel: Str?, spell: fn(Str) -> Text) -> List<Text> {
-  files = [("rooms", ledger_file), ("days", chain.holidays_file()), ("sizes", chain.sizes_file())]
+  files = [
+    ("reservations.csv", ledger_file),
+    ("holidays.csv", chain.holidays_file()),
+    ("rooms.csv", chain.sizes_file()),
+  ]
   for (path, file) in files {
     var text = ""
     for line in file.lines() {
@@ -1500,7 +1498,7 @@ fn run_spelled(chain: Chain, ledger_file: Str, hotel: Str?, spell: fn(Str) -> Te
   }
 
   only = if hotel is some(name) { " --hotel \"{spell(name)}\"" } else { "" }
-  result = run_command("rooms days {chain.options()}{only}")
+  result = run_pace("{chain.options()}{only}")
   expect result.exit_code == 0
   plainly_spelled(result.stdout + result.stderr)
 }
@@ -1559,7 +1557,7 @@ test "a holiday's name in capitals stops short of the count of matches" with sce
 test "a holiday's name that fits stays whole" with scenarios {
   with_tool(() => {
     name = each("Easter", "Boat Show", "عيد الأضحى", "ראש השנה", "Пасха", "春节")
-    scenarios.write_file("days", "date,holiday\n2026-03-24,{name}\n2026-03-25,{name}")
+    scenarios.write_file("holidays.csv", "date,holiday\n2026-03-24,{name}\n2026-03-25,{name}")
     options = each("", "--last-year")
     caption = read_chart.page(chart_with(options)).sections[0].panels[1].text("holiday")
     expect caption.contains(name) and caption.ends_with(", night 2")
@@ -1576,9 +1574,9 @@ test "no name can reorder the words and numbers beside it" (picks: ShortName, la
   with_tool(() => {
     letters = "{turning}\u{2066}\u{2067}\u{2068}\u{2069}\u{2029}\u{85}\n 7(é".char_list()
     name = "\"A" + picks.map(at => "{letters[Int(at) % letters.size]}").join("") + "z\""
-    scenarios.write_file("rooms", inn_ledger.replace("Inn", name))
+    scenarios.write_file("reservations.csv", inn_ledger.replace("Inn", name))
     scenarios.write_file(
-      "days",
+      "holidays.csv",
       "date,holiday\n2026-03-23,{name}\n2026-03-24,{name}\n2026-03-24,1 May",
     )
 
