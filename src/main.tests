@@ -3,27 +3,23 @@ import random
 import time
 import server/scenarios { CommandResult, run_command, start_command }
 import ./by_hand { Chain, Worked }
+import ./end_to_end/messages {
+  canceled_in_part, early_end, from_february, from_march, lull, overbooked, refusal, short_export,
+  unknown_hotel, unlisted,
+}
 import ./end_to_end/tool { run_on, run_pace, run_sized }
 import ./fixtures { inn_holidays, inn_ledger }
 import ./read_chart { Banner, Page, Panel }
 
 // Runs `scene` on a machine that has the tool, and the Inn's reservations and holidays.
 pub fn with_tool(scene: fn()) {
-  files = [("reservations.csv", inn_ledger), ("holidays.csv", inn_holidays)]
-  scenarios.run(main, autostart: false, files: files.map(z => (z.0, z.1.bytes)), scene)
+  scenarios.run(
+    main,
+    autostart: false,
+    files: [("reservations.csv", inn_ledger), ("holidays.csv", inn_holidays)],
+    scene,
+  )
 }
-
-fn refusal(exit_code: u8, message: Str) -> CommandResult {
-  CommandResult { exit_code, stderr: "pace: {message}\n" }
-}
-
-fn short_export(hotel: Str, earliest: Str, before: Str) -> Text {
-  "pace: {hotel}: the earliest row is dated {earliest}, so matches before {before} may lack bookings;"
-    + " if so, add the older rows or give --history-from\n"
-}
-
-// The Inn's rows, and others like them, begin just before its matches.
-const from_march: Text = short_export("Inn", "2026-03-01", "2026-05-30")
 
 const three_nights = """
   As of Mon 2026-03-23
@@ -74,9 +70,7 @@ test "it says when the records may be stale" with scenarios {
     expect run_pace("--as-of 2026-03-23").stderr == from_march
     result = run_pace("--as-of 2026-03-24")
     expect result.exit_code == 0
-    expect result.stderr
-      == from_march
-        + "pace: Inn: the latest row is dated 2026-03-23, so the days since count as having no bookings\n"
+    expect result.stderr == from_march + early_end("Inn", "2026-03-23")
   })
 }
 
@@ -87,7 +81,7 @@ test "it says when a hotel's rows stop early, though another hotel's go on" with
       "{inn_ledger}Abbey,1,booked,2026-03-13,2026-03-17,2026-03-25,50",
     )
     begins = short_export("Abbey", "2026-03-13", "2026-06-11")
-    stops = "pace: Abbey: the latest row is dated 2026-03-13, so the days since count as having no bookings\n"
+    stops = early_end("Abbey", "2026-03-13")
     expect run_pace("").stderr == begins + stops + from_march
     expect run_pace("--hotel abbey").stderr == begins + stops
     expect run_pace("--as-of 2026-03-14").stderr == stops + from_march
@@ -105,9 +99,7 @@ test "it says when one stray row makes matches of the nights before the records"
     )
     expect first_night("").ends_with(" strong")
     expect run_pace("").stderr
-      == short_export("Inn", "2025-03-01", "2025-05-30")
-        + "pace: Inn: no stay began from 2025-03-03 to 2026-03-02, yet some of those nights are matches;"
-        + " if the rows are wrong, mend them or give --history-from\n"
+      == short_export("Inn", "2025-03-01", "2025-05-30") + lull("Inn", "2025-03-03", "2026-03-02")
 
     expect first_night("--history-from 2026-03-03").ends_with(" WEAK")
     expect run_pace("--history-from 2026-03-03").stderr == ""
@@ -416,15 +408,14 @@ test "the chart, read by its axes, agrees with what's worked out by hand" (seed:
 test "a cancellation of part of a stay is refused, on its own line" with scenarios {
   with_tool(() => {
     booked = "Inn,G,booked,2026-03-01,2026-03-24,2026-03-26,12"
-    message = "reservation G is canceled only in part; use a change"
     expect run_on([booked, "Inn,G,canceled,2026-03-23,,,2"], "--nights 2")
-      == refusal(1, "reservations.csv, line 3: {message}")
+      == canceled_in_part("G", line: 3)
 
     // This one names the stay as it was booked, but a change has made it longer since.
     canceled = "Inn,G,canceled,2026-03-23,2026-03-24,2026-03-26,12"
     changed = "Inn,G,changed,2026-03-10,2026-03-24,2026-03-28,12"
     expect run_on([canceled, booked, changed], "--nights 2 {each("", "--as-of 2026-03-05")}")
-      == refusal(1, "reservations.csv, line 2: {message}")
+      == canceled_in_part("G", line: 2)
   })
 }
 
@@ -461,10 +452,7 @@ test "a cancellation of part of a stay is refused, even if its rooms are negativ
       "Inn,G,canceled,2026-03-23,2026-03-24,2026-03-26,-2",
     ]
 
-    expect run_on(rows, "--nights 2") == refusal(
-      1,
-      "reservations.csv, line 3: reservation G is canceled only in part; use a change",
-    )
+    expect run_on(rows, "--nights 2") == canceled_in_part("G", line: 3)
   })
 }
 
@@ -491,11 +479,6 @@ test "negative rooms end a stay if they take in all of it" with scenarios {
 
     expect run_on(rows, "--nights 2") == CommandResult { stdout }
   })
-}
-
-fn unlisted(name: Str, day: Str) -> Text {
-  "pace: the holiday {name} isn't listed in the 400 days after {day},"
-    + " so its next nights may be counted as ordinary\n"
 }
 
 const one_stay = "Inn,A,booked,2026-03-23,2026-03-24,2026-03-26,6"
@@ -540,9 +523,7 @@ test "a holiday is warned of once, and before the hotels" with scenarios {
 
       """
 
-    stderr = unlisted("Easter", "2025-04-20")
-      + from_march
-      + "pace: Inn: the latest row is dated 2026-03-13, so the days since count as having no bookings\n"
+    stderr = unlisted("Easter", "2025-04-20") + from_march + early_end("Inn", "2026-03-13")
     expect run_on(two_hotels, "--nights 1 -o c.svg", last_easter)
       == CommandResult { stdout, stderr }
   })
@@ -587,15 +568,17 @@ test "the chart shows the warnings, under the title and under their own hotel" w
   with_tool(() => {
     expect run_on(two_hotels, "--nights 1 -o c.svg", last_easter).exit_code == 0
     svg = scenarios.read_file("c.svg") else panic("the chart was saved")
-    places = [
+    stops = early_end("Inn", "2026-03-13").trim_prefix("pace: ").trim()
+    parts: List<Text> = [
       ">Booking pace as of",
       "listed in the 400 days after 2025-04-20, so its next nights may be counted as ordinary<",
       ">Abbey\n",
       ">Inn\n",
-      ">Inn: the latest row is dated 2026-03-13, so the days since count as having no bookings<",
+      ">{stops}<",
       `class="night weak"`,
-    ].filter_map(words => svg.find_bytes(words))
+    ]
 
+    places = parts.filter_map(words => svg.find_bytes(words))
     expect places.size == 6 and places.is_sorted()
     expect not svg.contains("pace: ")
   })
@@ -727,10 +710,8 @@ test "a day-use booking is canceled like any other" with scenarios {
     whole = each(",,", "2026-03-24,2026-03-24,4")
     expect run_on([booked, "Inn,A,canceled,2026-03-06,{whole}"], "").exit_code == 0
     part = each(",,3", ",,-3", "2026-03-25,,", ",2026-03-23,")
-    expect run_on([booked, "Inn,A,canceled,2026-03-06,{part}"], "") == refusal(
-      1,
-      "reservations.csv, line 3: reservation A is canceled only in part; use a change",
-    )
+    expect run_on([booked, "Inn,A,canceled,2026-03-06,{part}"], "")
+      == canceled_in_part("A", line: 3)
   })
 }
 
@@ -798,9 +779,6 @@ fn sales(hotel: Str, nights: [(Str, Int, Int)]) -> List<Text> {
 
   rows + ["{hotel},T,booked,2026-03-23,2026-06-01,2026-06-02,1"]
 }
-
-// The warning for sales that begin with the night of March 3.
-const from_february: Text = short_export("Inn", "2026-02-21", "2026-05-22")
 
 // From Tuesday to Friday, the Inn gained 2, 4 and 9 rooms on the day in the last three weeks.
 fn four_weekdays() -> List<Text> {
@@ -880,10 +858,6 @@ test "a night before the first size is a match, and a closed one isn't" with sce
   })
 }
 
-fn overbooked(count: Int, first: Str) -> Text {
-  "pace: Inn: more rooms are held than are for sale on {count} of the coming nights, first on {first}\n"
-}
-
 test "an overbooked night shows all its rooms, and gets a warning" with scenarios {
   with_tool(() => {
     tuesdays = [("2026-03-03", 16, 10), ("2026-03-10", 16, 9), ("2026-03-17", 16, 10)]
@@ -938,10 +912,6 @@ test "a closed holiday is no match, and guests on a closed night get a warning" 
   })
 }
 
-fn unknown_hotel(name: Str) -> Text {
-  "pace: the rooms list names {name}, which has no reservations\n"
-}
-
 test "a misspelled hotel gets a warning, and the real one has no size" with scenarios {
   with_tool(() => {
     abbey = [("2026-03-03", 3, 4), ("2026-03-10", 3, 4), ("2026-03-17", 3, 5), ("2026-03-24", 1, 1)]
@@ -983,7 +953,7 @@ test "unknown hotels are warned of by name, after the holidays, even with --hote
         + unknown_hotel("lodge")
         + unknown_hotel("Ritz")
         + from_march
-        + "pace: Inn: the latest row is dated 2026-03-13, so the days since count as having no bookings\n"
+        + early_end("Inn", "2026-03-13")
         + overbooked(1, "2026-03-24")
   })
 }
@@ -1049,11 +1019,6 @@ test "with a rooms list, the longest numbers and the widest name stay in their p
   })
 }
 
-fn lull(hotel: Str, first: Str, last: Str = "2026-06-07") -> Text {
-  "pace: {hotel}: no stay began from {first} to {last}, yet some of those nights are matches;"
-    + " if the rows are wrong, mend them or give --history-from\n"
-}
-
 test "--last-year adds three columns, and an empty night counts as 0" with scenarios {
   with_tool(() => {
     rows: List<Str> = [
@@ -1075,7 +1040,8 @@ test "--last-year adds three columns, and an empty night counts as 0" with scena
 
       """
 
-    stderr = short_export("Inn", "2025-05-01", "2025-07-30") + lull("Inn", "2025-06-10")
+    stderr =
+      short_export("Inn", "2025-05-01", "2025-07-30") + lull("Inn", "2025-06-10", "2026-06-07")
     expect run_on(rows, "--last-year --nights 4") == CommandResult { stdout, stderr }
 
     plain = """
@@ -1114,7 +1080,8 @@ test "last year counts rooms that were lost later, and needs no forecast" with s
 
       """
 
-    stderr = short_export("Inn", "2025-05-01", "2025-07-30") + lull("Inn", "2025-06-12")
+    stderr =
+      short_export("Inn", "2025-05-01", "2025-07-30") + lull("Inn", "2025-06-12", "2026-06-07")
     expect run_on(rows, "--last-year --nights 3 --min-matches 9")
       == CommandResult { stdout, stderr }
   })
@@ -1141,9 +1108,11 @@ test "last year's night can't be before the records or --history-from" with scen
 
       """
 
-    old_inn = short_export("Old Inn", "2025-05-01", "2025-07-30") + lull("Old Inn", "2025-06-02")
-    stderr =
-      short_export("New Inn", "2025-05-01", "2025-07-30") + lull("New Inn", "2025-06-11") + old_inn
+    old_inn = short_export("Old Inn", "2025-05-01", "2025-07-30")
+      + lull("Old Inn", "2025-06-02", "2026-06-07")
+    stderr = short_export("New Inn", "2025-05-01", "2025-07-30")
+      + lull("New Inn", "2025-06-11", "2026-06-07")
+      + old_inn
     expect run_on(rows, "--last-year --nights 3") == CommandResult { stdout, stderr }
 
     cut_short = """
@@ -1188,7 +1157,7 @@ test "a closed night has no last year, but any other size does, with no cap" wit
       """
 
     stderr = short_export("Inn", "2025-05-01", "2025-07-30")
-      + lull("Inn", "2025-06-10")
+      + lull("Inn", "2025-06-10", "2026-06-07")
       + overbooked(1, "2026-06-10")
     expect run_sized(rows, size_rows, "--last-year --nights 4") == CommandResult { stdout, stderr }
   })
