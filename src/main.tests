@@ -7,7 +7,10 @@ import ./end_to_end/messages {
   canceled_in_part, early_end, from_february, from_march, lull, overbooked, refusal, short_export,
   unknown_hotel, unlisted,
 }
-import ./end_to_end/tool { run_on, run_pace, run_sized }
+import ./end_to_end/tool {
+  chart_with, first_night, install_chain, night_lines, run_on, run_pace, run_sized, saved_chart,
+  single_spaced, write_holidays, write_rooms_list,
+}
 import ./fixtures { inn_holidays, inn_ledger }
 import ./read_chart { Banner, Page, Panel }
 
@@ -29,11 +32,6 @@ const three_nights = """
   Inn    Thu 2026-03-26     0       0    0-0      0        3  normal
 
   """
-
-// The first night's line, with single spaces.
-fn first_night(options: Str) -> Text {
-  run_pace("{options}").stdout.lines()[2].words().list().join(" ")
-}
 
 test "it prints a line for each coming night" with scenarios {
   with_tool(() => {
@@ -124,11 +122,6 @@ test "a reader that goes away ends the tool with 141" with scenarios {
     process.close_output()
     expect process.wait_for_exit(1m) == 141
   })
-}
-
-fn chart_with(options: Str) -> Text {
-  expect run_pace("-o chart.svg {options}").exit_code == 0
-  scenarios.read_file("chart.svg") else panic("the chart was saved")
 }
 
 test "the chart has a panel for each night, and agrees with the table" with scenarios {
@@ -239,22 +232,12 @@ test "it says when a row's date is in the future" with scenarios {
 expect date_warning(none, fixtures.date("2026-03-24"), fixtures.date("2026-03-23")) is none
 expect date_warning(none, fixtures.date("2026-03-25"), fixtures.date("2026-03-23")) is not none
 
-// Invents a chain, and puts its files where the tool will read them.
-fn install_chain(seed: u64) -> Chain {
-  var rng = random.new(seed)
-  chain = by_hand.invent(edit rng)
-  scenarios.write_file("reservations.csv", chain.reservations_file(edit rng))
-  scenarios.write_file("holidays.csv", chain.holidays_file())
-  scenarios.write_file("rooms.csv", chain.sizes_file())
-  chain
-}
-
 test "the table agrees with one that's worked out by hand" (seed: u64) with scenarios {
   with_tool(() => {
     chain = install_chain(seed)
     result = run_pace("{chain.options()}")
     expect result.exit_code == 0
-    expect result.stdout.lines()[2..].map(line => line.words().list().join(" "))
+    expect night_lines(result)
       == by_hand.hotels.flat_map(hotel => chain.work_out(hotel)).map(night => chain.line(night))
   })
 }
@@ -524,7 +507,7 @@ test "a holiday is warned of once, and before the hotels" with scenarios {
       """
 
     stderr = unlisted("Easter", "2025-04-20") + from_march + early_end("Inn", "2026-03-13")
-    expect run_on(two_hotels, "--nights 1 -o c.svg", last_easter)
+    expect run_on(two_hotels, "--nights 1 -o chart.svg", last_easter)
       == CommandResult { stdout, stderr }
   })
 }
@@ -566,8 +549,8 @@ test "any list gets a warning for just the holidays that it may have left out" (
 
 test "the chart shows the warnings, under the title and under their own hotel" with scenarios {
   with_tool(() => {
-    expect run_on(two_hotels, "--nights 1 -o c.svg", last_easter).exit_code == 0
-    svg = scenarios.read_file("c.svg") else panic("the chart was saved")
+    expect run_on(two_hotels, "--nights 1 -o chart.svg", last_easter).exit_code == 0
+    svg = saved_chart()
     stops = early_end("Inn", "2026-03-13").trim_prefix("pace: ").trim()
     parts: List<Text> = [
       ">Booking pace as of",
@@ -612,7 +595,7 @@ fn expect_readable(banners: [Banner], top: Int, page: Page) -> Int {
 fn expect_warnings_on_chart(options: Str) -> Page {
   result = run_pace("-o chart.svg {options}")
   expect result.exit_code == 0
-  page = read_chart.page(scenarios.read_file("chart.svg") else panic("the chart was saved"))
+  page = read_chart.page(saved_chart())
   banners = page.banners + page.sections.flat_map(section => section.banners)
   expect banners.map(banner => "pace: {banner.text()}\n").join("") == result.stderr
 
@@ -655,7 +638,7 @@ fn expect_name_to_fit(name: Str) {
   stray = "Inn,7,booked,2025-03-01,2025-03-02,2025-03-03,1"
   late = "Ritz,1,booked,2062-03-23,2062-03-24,2062-03-25,1"
   scenarios.write_file("reservations.csv", "{inn_ledger}{stray}\n{late}".replace("Inn", cell))
-  scenarios.write_file("holidays.csv", "date,holiday\n2061-04-01,{cell}")
+  write_holidays(["2061-04-01,{cell}"])
   page = expect_warnings_on_chart("--nights 1")
   expect page.banners.size == 2 and page.sections.sum(section => section.banners.size) == 4
 }
@@ -756,12 +739,9 @@ test "the chart never replaces the rooms list" with scenarios {
 
 test "a closed or much smaller night is no match, and a closed night has none" with scenarios {
   with_tool(() => {
-    scenarios.write_file(
-      "rooms.csv",
-      "hotel,from,rooms\nInn,2026-03-10,{each(0, 14)}\nInn,2026-03-11,20",
-    )
+    write_rooms_list(["Inn,2026-03-10,{each(0, 14)}", "Inn,2026-03-11,20"])
     expect first_night("--rooms rooms.csv") == "Inn Tue 2026-03-24 3 - - - 20 - 2 no forecast"
-    scenarios.write_file("rooms.csv", "hotel,from,rooms\nInn,2026-03-24,0")
+    write_rooms_list(["Inn,2026-03-24,0"])
     expect first_night("--rooms rooms.csv") == "Inn Tue 2026-03-24 3 - - - 0 - 0 closed"
   })
 }
@@ -961,8 +941,8 @@ test "unknown hotels are warned of by name, after the holidays, even with --hote
 test "the chart marks sell-outs and closed nights, and explains the size's line" with scenarios {
   with_tool(() => {
     size_rows = ["Inn,2026-03-24,10", "Inn,2026-03-26,12", "Inn,2026-03-27,0"]
-    expect run_sized(four_weekdays(), size_rows, "--nights 4 -o c.svg").exit_code == 0
-    svg = scenarios.read_file("c.svg") else panic("the chart was saved")
+    expect run_sized(four_weekdays(), size_rows, "--nights 4 -o chart.svg").exit_code == 0
+    svg = saved_chart()
     inn = read_chart.page(svg).sections[0]
     expect inn.headline == "4 nights · 1 weak · 1 sell-out · 1 closed · 0 with no forecast"
     expect inn.panels.map(panel => panel.outlook()) == ["sell_out", "normal", "weak", "closed"]
@@ -1009,9 +989,9 @@ test "with a rooms list, the longest numbers and the widest name stay in their p
     tuesdays: List<Str> = ["2026-03-03", "2026-03-10", "2026-03-17", "2026-03-24"]
     rows = sales(name, tuesdays.map(night => (night, size, size)))
     size_rows: List<Text> = ["{name},2026-01-01,{size}", "{name},2026-03-27,0"]
-    expect run_sized(rows, size_rows, "--nights 8 -o c.svg").exit_code == 0
+    expect run_sized(rows, size_rows, "--nights 8 -o chart.svg").exit_code == 0
 
-    page = read_chart.page(scenarios.read_file("c.svg") else panic("the chart was saved"))
+    page = read_chart.page(saved_chart())
     section = page.sections[0]
     expect section.headline == "8 nights · 0 weak · 1 sell-out · 5 closed · 0 with no forecast"
     for panel in section.panels { expect_numbers_to_fit(panel) }
@@ -1185,7 +1165,7 @@ test "last year's night may be a leap day" with scenarios {
 
     stderr =
       short_export("Inn", "2024-01-10", "2024-04-09") + lull("Inn", "2024-03-02", "2025-02-25")
-    expect run_on(rows, "--last-year --nights 3 --as-of 2025-02-25 -o pace.svg")
+    expect run_on(rows, "--last-year --nights 3 --as-of 2025-02-25 -o chart.svg")
       == CommandResult { stdout, stderr }
   })
 }
@@ -1239,16 +1219,16 @@ test "--last-year changes no other column, and no warning" (seed: u64) with scen
     plain = run_pace("{Chain { ..chain, last_year: false }.options()}")
     fuller = run_pace("{Chain { ..chain, last_year: true }.options()}")
     expect fuller.exit_code == 0 and fuller.stderr == plain.stderr
-    expect fuller.stdout.lines()[2..].map(line => {
+    expect night_lines(fuller).map(line => {
       cells = line.words().list()
       (cells[..4] + cells[7..]).join(" ")
-    }) == plain.stdout.lines()[2..].map(line => line.words().list().join(" "))
+    }) == night_lines(plain)
   })
 }
 
 test "the legend explains last year's line, after the size's if that's there" with scenarios {
   with_tool(() => {
-    scenarios.write_file("rooms.csv", "hotel,from,rooms\nInn,2026-01-01,20")
+    write_rooms_list(["Inn,2026-01-01,20"])
     (options, x) = each(("", 954), ("--rooms rooms.csv", 1404))
     svg = chart_with("{options} --last-year")
     expect svg.contains("translate({x} 100)") and svg.contains(".last_year \{")
@@ -1265,9 +1245,9 @@ test "with last year's curves, the longest numbers and the widest name stay in t
     rooms = each(999, 9_999, 99_999, 999_999, 1_000_000)
     tuesdays: List<Str> = ["2025-03-18", "2025-03-25", "2025-04-01", "2026-03-24"]
     rows = sales(widest_name, tuesdays.map(night => (night, rooms, rooms)))
-    expect run_on(rows, "--last-year --nights 8 -o c.svg").exit_code == 0
+    expect run_on(rows, "--last-year --nights 8 -o chart.svg").exit_code == 0
 
-    page = read_chart.page(scenarios.read_file("c.svg") else panic("the chart was saved"))
+    page = read_chart.page(saved_chart())
     panels = page.sections[0].panels
     expect panels.count(panel => panel.has("last_year")) == 8
     for panel in panels { expect_numbers_to_fit(panel) }
@@ -1446,7 +1426,7 @@ fn plainly_spelled(output: Str) -> List<Text> {
     for other in reverse others { text = text.replace(other, "{letter}") }
   }
 
-  text.lower_ascii().lines().map(line => line.words().list().join(" "))
+  text.lower_ascii().lines().map(line => single_spaced(line))
 }
 
 // The table and the warnings, once each use of a name has been through `spell`.
@@ -1485,33 +1465,44 @@ test "respelling names, in any file or --hotel, changes nothing else" (seed: u64
   })
 }
 
-// A fortnight's chart, whose first three nights are a holiday with a long name in capitals. The
-// hotel's name has to have nine letters, for the table's columns.
-fn games_chart(hotel: Str) -> read_chart.Section {
+// Charts a fortnight whose first three nights are a holiday with a long name in capitals.
+fn run_games(hotel: Str) -> CommandResult {
   holiday_rows = ["03", "04", "05"].map(day => "2026-04-{day},COMMONWEALTH GAMES")
   rows: List<Text> = ["{hotel},R1,booked,2026-04-02,2026-04-03,2026-04-06,9"]
-  stdout = """
-    As of Thu 2026-04-02
-    hotel      night           held  likely  range  usual  matches  outlook      holiday
-    {hotel}  Fri 2026-04-03     9       -      -      -        0  no forecast  COMMONWEALTH GAMES
-    {hotel}  Sat 2026-04-04     9       -      -      -        0  no forecast  COMMONWEALTH GAMES, night 2
-    {hotel}  Sun 2026-04-05     9       -      -      -        0  no forecast  COMMONWEALTH GAMES, night 3
-    {hotel}  Mon 2026-04-06     0       -      -      -        0  no forecast
-    {hotel}  Tue 2026-04-07     0       -      -      -        0  no forecast
-    {hotel}  Wed 2026-04-08     0       -      -      -        0  no forecast
-    {hotel}  Thu 2026-04-09     0       -      -      -        0  no forecast
-    {hotel}  Fri 2026-04-10     0       -      -      -        0  no forecast
-    {hotel}  Sat 2026-04-11     0       -      -      -        0  no forecast
-    {hotel}  Sun 2026-04-12     0       -      -      -        0  no forecast
-    {hotel}  Mon 2026-04-13     0       -      -      -        0  no forecast
-    {hotel}  Tue 2026-04-14     0       -      -      -        0  no forecast
-    {hotel}  Wed 2026-04-15     0       -      -      -        0  no forecast
-    {hotel}  Thu 2026-04-16     0       -      -      -        0  no forecast
+  run_on(rows, "--nights 14 -o chart.svg", holiday_rows)
+}
 
-    """
+fn games_chart(hotel: Str) -> read_chart.Section {
+  expect run_games(hotel).exit_code == 0
+  read_chart.page(saved_chart()).sections[0]
+}
 
-  expect run_on(rows, "--nights 14 -o c.svg", holiday_rows) == CommandResult { stdout }
-  read_chart.page(scenarios.read_file("c.svg") else panic("the chart was saved")).sections[0]
+test "the table has each name as it's written, though the chart cuts it or sets it apart"
+    with scenarios {
+  with_tool(() => {
+    hotel = each("Ocean Inn", "מלון הנמל")
+    stdout = """
+      As of Thu 2026-04-02
+      hotel      night           held  likely  range  usual  matches  outlook      holiday
+      {hotel}  Fri 2026-04-03     9       -      -      -        0  no forecast  COMMONWEALTH GAMES
+      {hotel}  Sat 2026-04-04     9       -      -      -        0  no forecast  COMMONWEALTH GAMES, night 2
+      {hotel}  Sun 2026-04-05     9       -      -      -        0  no forecast  COMMONWEALTH GAMES, night 3
+      {hotel}  Mon 2026-04-06     0       -      -      -        0  no forecast
+      {hotel}  Tue 2026-04-07     0       -      -      -        0  no forecast
+      {hotel}  Wed 2026-04-08     0       -      -      -        0  no forecast
+      {hotel}  Thu 2026-04-09     0       -      -      -        0  no forecast
+      {hotel}  Fri 2026-04-10     0       -      -      -        0  no forecast
+      {hotel}  Sat 2026-04-11     0       -      -      -        0  no forecast
+      {hotel}  Sun 2026-04-12     0       -      -      -        0  no forecast
+      {hotel}  Mon 2026-04-13     0       -      -      -        0  no forecast
+      {hotel}  Tue 2026-04-14     0       -      -      -        0  no forecast
+      {hotel}  Wed 2026-04-15     0       -      -      -        0  no forecast
+      {hotel}  Thu 2026-04-16     0       -      -      -        0  no forecast
+
+      """
+
+    expect run_games(hotel) == CommandResult { stdout }
+  })
 }
 
 test "a holiday's name in capitals stops short of the count of matches" with scenarios {
@@ -1526,7 +1517,7 @@ test "a holiday's name in capitals stops short of the count of matches" with sce
 test "a holiday's name that fits stays whole" with scenarios {
   with_tool(() => {
     name = each("Easter", "Boat Show", "عيد الأضحى", "ראש השנה", "Пасха", "春节")
-    scenarios.write_file("holidays.csv", "date,holiday\n2026-03-24,{name}\n2026-03-25,{name}")
+    write_holidays(["2026-03-24,{name}", "2026-03-25,{name}"])
     options = each("", "--last-year")
     caption = read_chart.page(chart_with(options)).sections[0].panels[1].text("holiday")
     expect caption.contains(name) and caption.ends_with(", night 2")
@@ -1544,10 +1535,7 @@ test "no name can reorder the words and numbers beside it" (picks: ShortName, la
     letters = "{turning}\u{2066}\u{2067}\u{2068}\u{2069}\u{2029}\u{85}\n 7(é".char_list()
     name = "\"A" + picks.map(at => "{letters[Int(at) % letters.size]}").join("") + "z\""
     scenarios.write_file("reservations.csv", inn_ledger.replace("Inn", name))
-    scenarios.write_file(
-      "holidays.csv",
-      "date,holiday\n2026-03-23,{name}\n2026-03-24,{name}\n2026-03-24,1 May",
-    )
+    write_holidays(["2026-03-23,{name}", "2026-03-24,{name}", "2026-03-24,1 May"])
 
     svg = chart_with(if last_year { "--nights 1 --last-year" } else { "--nights 1" })
     panel = read_chart.page(svg).sections[0].panels[0]
