@@ -1,14 +1,8 @@
-import ./fixtures { date, inn_holidays, inn_ledger }
-import ./forecasts { Policy }
+import ./fixtures { inn_holidays, inn_ledger, plan_for }
 import ./holidays
 import ./ledger
 import ./read_chart { Page, Panel }
 import ./sizes { Sizes }
-
-fn plan_for(as_of: Str, nights: pace.Days, horizon: pace.Days) -> Plan {
-  policy = Policy { min_matches: 3, margin: 15 }
-  Plan { as_of: date(as_of), nights, horizon, history_from: none, season_days: 21, policy }
-}
 
 fn grid_for(as_of: Str, nights: pace.Days) -> Grid {
   Grid.of(plan_for(as_of, nights, horizon: 731))

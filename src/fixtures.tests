@@ -1,5 +1,7 @@
 // Helpers and a small hotel that several modules' tests share.
 import time { Date }
+import ./forecasts { Policy }
+import ./pace { Days, Plan }
 
 pub const ledger_header = "hotel,reservation,event,date,arrival,departure,rooms\n"
 
@@ -23,3 +25,9 @@ pub const inn_ledger = """
 pub const inn_holidays = "date,holiday\n2025-03-11,Fair\n2026-03-06,Fair\n2026-03-25,Fair\n"
 
 pub fn date(text: Str) -> Date { Date.parse(text) else panic("the test's date is valid") }
+
+// A plan with the command's default season, fewest matches and margin.
+pub fn plan_for(as_of: Str, nights: Days, horizon: Days) -> Plan {
+  policy = Policy { min_matches: 3, margin: 15 }
+  Plan { as_of: date(as_of), nights, horizon, history_from: none, season_days: 21, policy }
+}

@@ -1,15 +1,6 @@
-import ./fixtures { date, inn_holidays, inn_ledger }
+import ./fixtures { date, inn_holidays, inn_ledger, plan_for }
 
-fn standard() -> Plan {
-  Plan {
-    as_of: date("2026-03-23"),
-    nights: 8,
-    horizon: 8,
-    history_from: none,
-    season_days: 21,
-    policy: Policy { min_matches: 3, margin: 15 },
-  }
-}
+fn standard() -> Plan { plan_for("2026-03-23", nights: 8, horizon: 8) }
 
 fn inn(plan: Plan, more_rows: Str = "") -> List<ComingNight> {
   of_hotel(

@@ -1,7 +1,5 @@
-import ./fixtures { date, ledger_header }
-import ./forecasts { Policy }
+import ./fixtures { date, ledger_header, plan_for }
 import ./holidays
-import ./pace { Plan }
 
 // The spans that are warned of, for a hotel with a week's stay from each of `arrivals`. The one
 // coming night is a Fair, as was the night `fair`.
@@ -9,15 +7,7 @@ fn spans(arrivals: [Str], fair: Str, as_of: Str = "2025-12-01", size_rows: Str =
   rows = arrivals.map(day => "Inn,{day},booked,2024-01-01,{day},{later(day, 7)},1")
   hotel = ledger.parse(ledger_header + rows.join("\n")).hotels[0]
   calendar = holidays.parse("date,holiday\n{fair},Fair\n{later(as_of, 1)},Fair")
-  plan = Plan {
-    as_of: date(as_of),
-    nights: 1,
-    horizon: 1,
-    history_from: none,
-    season_days: 21,
-    policy: Policy { min_matches: 3, margin: 15 },
-  }
-
+  plan = plan_for(as_of, nights: 1, horizon: 1)
   own = sizes.parse("hotel,from,rooms\n{size_rows}").sizes_of("Inn")
   of_hotel(hotel, own, pace.of_hotel(hotel, own, calendar, plan), plan.as_of)
     .filter_map(warning => warning.strip_prefix("Inn: no stay began from "))
