@@ -5,7 +5,7 @@ import ../fixtures { inn_ledger }
 import ../main { with_tool }
 import ./messages { from_march }
 import ./samples { three_nights }
-import ./tool { chart_with, first_night, install_chain, night_lines, run_pace }
+import ./tool { chart_with, first_night, install_chain, night_lines, run_on, run_pace }
 
 test "it prints a line for each coming night" with scenarios {
   with_tool(() => {
@@ -55,5 +55,57 @@ test "the table agrees with one that's worked out by hand" (seed: u64) with scen
     expect result.exit_code == 0
     expect night_lines(result)
       == by_hand.hotels.flat_map(hotel => chain.work_out(hotel)).map(night => chain.line(night))
+  })
+}
+
+test "a night with two holidays is matched with both" with scenarios {
+  with_tool(() => {
+    rows: List<Str> = [
+      "Inn,A1,booked,2024-12-01,2025-04-18,2025-04-19,10",
+      "Inn,A2,booked,2025-04-18,2025-04-18,2025-04-19,2",
+      "Inn,A3,booked,2025-03-01,2025-05-02,2025-05-03,10",
+      "Inn,A4,booked,2025-05-02,2025-05-02,2025-05-03,5",
+      "Inn,B1,booked,2026-04-02,2026-04-03,2026-04-04,6",
+    ]
+
+    holiday_rows: List<Str> = [
+      "2025-04-18,Easter",
+      "2025-05-02,Fair",
+      "2026-04-03,Easter",
+      "2026-04-03,Fair",
+    ]
+
+    stdout = """
+      As of Thu 2026-04-02
+      hotel  night           held  likely  range  usual  matches  outlook  holiday
+      Inn    Fri 2026-04-03     6       9   8-11     13        2  WEAK     Easter + Fair
+
+      """
+
+    expect run_on(rows, "--nights 1 --min-matches 2", holiday_rows) == CommandResult { stdout }
+  })
+}
+
+test "a season reaches across the new year, and a night that's just at the margin is normal"
+    with scenarios {
+  with_tool(() => {
+    rows: List<Str> = [
+      "Inn,P0,booked,2025-08-01,2025-12-12,2025-12-13,90",
+      "Inn,P1,booked,2025-11-01,2025-12-19,2025-12-21,10",
+      "Inn,P2,booked,2025-11-01,2025-12-26,2025-12-28,10",
+      "Inn,A,booked,2026-01-01,2026-01-02,2026-01-04,7",
+      "Inn,B,booked,2026-01-01,2026-01-02,2026-01-03,1",
+    ]
+
+    stdout = """
+      As of Thu 2026-01-01
+      hotel  night           held  likely  range  usual  matches  outlook  holiday
+      Inn    Fri 2026-01-02     8       8    8-8     10        2  normal
+      Inn    Sat 2026-01-03     7       7    7-7     10        2  WEAK
+
+      """
+
+    expect run_on(rows, "--nights 2 --season 14 --min-matches 2 --margin 20")
+      == CommandResult { stdout }
   })
 }

@@ -232,3 +232,36 @@ test "--last-year changes no other column, and no warning" (seed: u64) with scen
     }) == night_lines(plain)
   })
 }
+
+test "a holiday that moved has last year's figures, and the night that it left has none"
+    with scenarios {
+  with_tool(() => {
+    rows: List<Str> = [
+      "Inn,A1,booked,2024-12-01,2025-04-04,2025-04-05,3",
+      "Inn,A2,booked,2025-03-01,2025-04-18,2025-04-19,30",
+      "Inn,A3,booked,2025-04-18,2025-04-18,2025-04-19,10",
+      "Inn,A4,booked,2025-03-01,2025-04-06,2025-04-07,7",
+      "Inn,B1,booked,2026-04-02,2026-04-03,2026-04-06,25",
+    ]
+
+    holiday_rows: List<Str> = [
+      "2025-04-05,Regatta",
+      "2025-04-18,Easter",
+      "2026-04-03,Easter",
+      "2026-04-25,Regatta",
+    ]
+
+    stdout = """
+      As of Thu 2026-04-02
+      hotel  night           held  ly-held  ahead  ly-final  likely  range  usual  matches  outlook      holiday
+      Inn    Fri 2026-04-03    25       30     -5        40       -      -      -        1  no forecast  Easter
+      Inn    Sat 2026-04-04    25        -      -         -       -      -      -        5  no forecast
+      Inn    Sun 2026-04-05    25        7    +18         7       -      -      -        6  no forecast
+
+      """
+
+    stderr = lull("Inn", "2025-04-19", "2026-04-02")
+    expect run_on(rows, "--nights 3 --last-year --min-matches 9", holiday_rows)
+      == CommandResult { stdout, stderr }
+  })
+}
