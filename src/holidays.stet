@@ -18,49 +18,49 @@ data Entry { date: Date, holiday: Name }
 Entry is csv.Csv
 
 // One row of the list.
-pub data Listing { day: DayNumber, name: Text, key: Text }
+pub data ListedNight { day: DayNumber, name: Text, key: Text }
 
 pub fn parse(text: Str) -> Calendar {
-  Calendar.of(sheet.rows<Entry>(text).map(row => Listing {
+  Calendar.of(sheet.rows<Entry>(text).map(row => ListedNight {
     day: row.record.date.day_number(),
     name: row.record.holiday,
     key: names.key(row.record.holiday),
   }))
 }
 
-spec fn is_listed(listings: [Listing], key: [u8], day: Int) -> Bool {
-  any listing in listings { listing.day == day and listing.key == key }
+spec fn is_listed(rows: [ListedNight], key: [u8], day: Int) -> Bool {
+  any row in rows { row.day == day and row.key == key }
 }
 
 // Whether the holiday is listed for exactly `position` days in a row, up to and including `day`.
-spec fn is_numbered_right(listings: [Listing], holiday: HolidayNight, day: Int) -> Bool {
+spec fn is_numbered_right(rows: [ListedNight], holiday: HolidayNight, day: Int) -> Bool {
   first = day - holiday.position + 1
   first <= day
-    and not is_listed(listings, holiday.key, first - 1)
-    and every each in first..day + 1 { is_listed(listings, holiday.key, each) }
+    and not is_listed(rows, holiday.key, first - 1)
+    and every each in first..day + 1 { is_listed(rows, holiday.key, each) }
 }
 
-fn Calendar.of(listings: [Listing]) -> Calendar {
-  claim every listing in listings {
-    any holiday in result.on(listing.day) { holiday.key == listing.key }
+fn Calendar.of(rows: [ListedNight]) -> Calendar {
+  claim every row in rows {
+    any holiday in result.on(row.day) { holiday.key == row.key }
   }
 
   claim every day: Int {
-    every holiday in result.on(day) { is_numbered_right(listings, holiday, day) }
+    every holiday in result.on(day) { is_numbered_right(rows, holiday, day) }
   }
 
   var by_day = Map<Int, List<HolidayNight>>()
-  sorted = listings.sorted_by(listing => listing.day)
-  for at, listing in sorted {
+  sorted = rows.sorted_by(row => row.day)
+  for at, row in sorted {
     invariant every done in sorted[..at] {
       by_day.get(done.day) is some(those) and any holiday in those { holiday.key == done.key }
     }
 
     invariant every day, those in by_day {
-      every holiday in those { is_numbered_right(listings, holiday, day) }
+      every holiday in those { is_numbered_right(rows, holiday, day) }
     }
 
-    Listing { day, name, key } = listing
+    ListedNight { day, name, key } = row
     nights_before = by_day.get(day - 1)?.first_where(each => each.key == key)?.position else 0
 
     edit listed = by_day.get_or_insert(day, [])
@@ -87,21 +87,21 @@ pub fn Calendar.night(self, date: Date) -> Night {
 
 // The listed nights from `first` to `last` whose holiday has no other in the `reach` days after
 // them. They're in order of date, and then of name.
-pub fn Calendar.lapses(self, first: Int, last: Int, reach: Size) -> List<Listing> {
-  var found = List<Listing>(), next_listed = Map<Text, Int>()
+pub fn Calendar.lapses(self, first: Int, last: Int, reach: Size) -> List<ListedNight> {
+  var found = List<ListedNight>(), next_listed = Map<Text, Int>()
   for day in reverse first..last + reach + 1 {
     holidays = @by_day.get(day) else continue
     for holiday in holidays {
       comes_again = next_listed.get(holiday.key) is some(next) and next - day <= reach
       if day <= last and not comes_again {
-        found.push(Listing { day, name: holiday.name, key: holiday.key })
+        found.push(ListedNight { day, name: holiday.name, key: holiday.key })
       }
 
       next_listed[holiday.key] = day
     }
   }
 
-  found.sorted_by(listing => (listing.day, listing.key[..]))
+  found.sorted_by(row => (row.day, row.key[..]))
 }
 
 // Such as "Easter, night 2". It's empty for an ordinary night.

@@ -15,9 +15,9 @@ pub data Sizes { steps: List<Step> = [] }
   where every i in 1..steps.size { steps[i - 1].from <= steps[i].from }
 
 // One hotel's rows, in the file's order. `name` is spelled as in the first.
-data Listing { name: Text, steps: List<Step> = [] }
+data ListedHotel { name: Text, steps: List<Step> = [] }
 
-pub type RoomsList { by_key: Map<Text, Listing> }
+pub type RoomsList { by_key: Map<Text, ListedHotel> }
 
 data Entry { hotel: Name, from: Date, rooms: Int }
 
@@ -31,13 +31,13 @@ spec fn is_row_for(row: Row<Entry>, key: Text, from: Int) -> Bool {
   names.key(row.record.hotel) == key and row.record.from.day_number() == from
 }
 
-spec fn steps_for(by_key: Map<Text, Listing>, key: Text) -> [Step] {
-  listing = by_key.get(key) else return []
-  listing.steps
+spec fn steps_for(by_key: Map<Text, ListedHotel>, key: Text) -> [Step] {
+  listed = by_key.get(key) else return []
+  listed.steps
 }
 
 // Whether each hotel has a step for each of its rows, and no other.
-spec fn has_just_these(by_key: Map<Text, Listing>, rows: [Row<Entry>]) -> Bool {
+spec fn has_just_these(by_key: Map<Text, ListedHotel>, rows: [Row<Entry>]) -> Bool {
   every key: Text {
     every step: Step {
       steps_for(by_key, key).has(step) == any row in rows {
@@ -60,7 +60,7 @@ fn RoomsList.of(rows: [Row<Entry>]) -> RoomsList {
   claim succeeds == are_valid(rows)
   claim if succeeds { has_just_these(result.by_key, rows) }
 
-  var by_key = Map<Text, Listing>(), seen = Set<(Text, Int)>()
+  var by_key = Map<Text, ListedHotel>(), seen = Set<(Text, Int)>()
   for at, row in rows {
     invariant are_valid(rows[..at]) and has_just_these(by_key, rows[..at])
     invariant every key: Text {
@@ -79,7 +79,7 @@ fn RoomsList.of(rows: [Row<Entry>]) -> RoomsList {
       fail BadRow { line, message: "{entry.hotel} already has a row for {entry.from}" }
     }
 
-    by_key.get_or_insert(key, Listing { name: entry.hotel }).steps.push(Step { from, rooms })
+    by_key.get_or_insert(key, ListedHotel { name: entry.hotel }).steps.push(Step { from, rooms })
   }
 
   RoomsList { by_key }
@@ -88,8 +88,8 @@ fn RoomsList.of(rows: [Row<Entry>]) -> RoomsList {
 pub fn RoomsList.sizes_of(self, hotel: Str) -> Sizes {
   claim is_permutation(result.steps, steps_for(@by_key, names.key(hotel)))
 
-  listing = @by_key.get(names.key(hotel)) else return Sizes {}
-  Sizes { steps: listing.steps.sorted_by(step => step.from) }
+  listed = @by_key.get(names.key(hotel)) else return Sizes {}
+  Sizes { steps: listed.steps.sorted_by(step => step.from) }
 }
 
 // The listed hotels that aren't among `hotels`, in order of name.

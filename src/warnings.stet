@@ -40,9 +40,9 @@ pub fn Warnings.in_order(self) -> List<LogLine> { @general + @by_hotel.flat_map(
 pub fn of_calendar(calendar: Calendar, plan: Plan) -> List<Text> {
   first = plan.as_of.day_number() + 1 - max_days_to_next
   last = plan.as_of.day_number() + plan.nights - min_days_to_next
-  calendar.lapses(first, last, max_days_to_next).map(listing => {
-    "the holiday {listing.name} isn't listed in the {max_days_to_next} days"
-      + " after {Date.from_day_number(listing.day)}, so its next nights may be counted as ordinary"
+  calendar.lapses(first, last, max_days_to_next).map(night => {
+    "the holiday {night.name} isn't listed in the {max_days_to_next} days"
+      + " after {Date.from_day_number(night.day)}, so its next nights may be counted as ordinary"
   })
 }
 
