@@ -245,7 +245,7 @@ fn Chain.nights_on_record(self, hotel: Str) -> List<Int> {
 }
 
 // The night to show as last year's, if there's one to compare with.
-fn Chain.year_before(self, hotel: Str, night: Int, on_record: [Int]) -> Int? {
+fn Chain.last_years_night(self, hotel: Str, night: Int, on_record: [Int]) -> Int? {
   if not @last_year { return none }
   usual = night - 364
   choices: List<Int> = if @holidays_on(night).is_empty() {
@@ -302,7 +302,7 @@ pub fn Chain.work_out(self, hotel: Str) -> List<Worked> {
       figures: @figures(so_far[0], days_left, matches.map(past => past.1), size),
       so_far,
       matches,
-      last_year: @year_before(hotel, night, on_record)
+      last_year: @last_years_night(hotel, night, on_record)
         .map(past => (date(past), @curve(hotel, past))),
       holiday: @holidays_on(night).join(" + "),
     }

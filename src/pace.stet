@@ -31,7 +31,7 @@ pub data PastNight { night: Night, curve: Curve }
 
 // `so_far` is the part of the curve that's known: item n is the rooms held n days ago.
 // A past night may match a hundred coming ones, so they share it.
-// `year_before` is last year's night, if the plan shows those and there's one to compare with.
+// `last_year` is last year's night, if the plan shows those and there's one to compare with.
 pub data ComingNight {
   night: Night,
   size: RoomsForSale? = none,
@@ -39,7 +39,7 @@ pub data ComingNight {
   so_far: List<Int>,
   matches: List<Frozen<PastNight>>,
   forecast: Forecast?,
-  year_before: Frozen<PastNight>? = none,
+  last_year: Frozen<PastNight>? = none,
 }
 
 pub data HotelPace { name: Text, nights: List<ComingNight> }
@@ -48,9 +48,9 @@ pub fn ComingNight.held_now(self) -> Int { @so_far[0] }
 pub fn ComingNight.is_closed(self) -> Bool { @size == 0 }
 
 // What last year's night held with the same number of days left.
-pub fn ComingNight.held_last_year(self) -> Int? { @year_before.map(past => past.curve[@days_left]) }
+pub fn ComingNight.held_last_year(self) -> Int? { @last_year.map(past => past.curve[@days_left]) }
 pub fn ComingNight.ahead_of_last_year(self) -> Int? { @held_now() - try @held_last_year() }
-pub fn ComingNight.final_last_year(self) -> Int? { @year_before.map(past => past.curve[0]) }
+pub fn ComingNight.final_last_year(self) -> Int? { @last_year.map(past => past.curve[0]) }
 
 // The likely count as a percentage of the size, rounded down.
 pub fn ComingNight.occupancy(self) -> Int? {
@@ -109,12 +109,12 @@ pub fn of_hotel(hotel: Hotel, sizes: Sizes, calendar: Calendar, plan: Plan) -> H
     every past in coming.matches { sizes.on(past.night.date.day_number()) != 0 }
   }
 
-  claim every coming in result.nights { has_its_year_before(hotel, sizes, calendar, plan, coming) }
+  claim every coming in result.nights { has_its_last_year(hotel, sizes, calendar, plan, coming) }
 
   // No night looks behind last year for being set beside a holiday, a closed night or one that's
   // still selling, and no holiday is set beside anything but itself.
   claim every coming in result.nights {
-    if coming.year_before is some(past) {
+    if coming.last_year is some(past) {
       past.night.date.day_number() <= plan.as_of.day_number()
         and sizes.on(past.night.date.day_number()) != 0
         and calendar.lists(past.night)
@@ -132,7 +132,7 @@ pub fn of_hotel(hotel: Hotel, sizes: Sizes, calendar: Calendar, plan: Plan) -> H
   // Last year's night is never missed for not being in the history.
   prove every night in nights {
     every other: Night {
-      if is_year_before(night, other, hotel, sizes, calendar, plan) {
+      if is_shown_as_last_year(night, other, hotel, sizes, calendar, plan) {
         any past in history { past.night == other }
       }
     }
@@ -219,7 +219,7 @@ spec fn has_every_match(
 }
 
 // Whether `other` is the night to show beside `night` as last year's.
-spec fn is_year_before(
+spec fn is_shown_as_last_year(
   night: Night,
   other: Night,
   hotel: Hotel,
@@ -235,18 +235,18 @@ spec fn is_year_before(
 }
 
 // It has last year's night exactly if there's one to show, and has all of that night's rooms.
-spec fn has_its_year_before(
+spec fn has_its_last_year(
   hotel: Hotel,
   sizes: Sizes,
   calendar: Calendar,
   plan: Plan,
   coming: ComingNight,
 ) -> Bool {
-  past = coming.year_before else return every other: Night {
-    not is_year_before(coming.night, other, hotel, sizes, calendar, plan)
+  past = coming.last_year else return every other: Night {
+    not is_shown_as_last_year(coming.night, other, hotel, sizes, calendar, plan)
   }
 
-  is_year_before(coming.night, past.night, hotel, sizes, calendar, plan)
+  is_shown_as_last_year(coming.night, past.night, hotel, sizes, calendar, plan)
     and is_over_and_counted(hotel, past, plan)
 }
 
@@ -353,12 +353,19 @@ fn compare(
     plan.policy,
     size,
   )
-  year_before = find_year_before(night, history, sizes, calendar, plan)
-  ComingNight { night, size, days_left, so_far: curve[days_left..], matches, forecast, year_before }
+  ComingNight {
+    night,
+    size,
+    days_left,
+    so_far: curve[days_left..],
+    matches,
+    forecast,
+    last_year: find_last_year(night, history, sizes, calendar, plan),
+  }
 }
 
 // Last year's night resembles this one, so it's in `history` if it's over and on record.
-fn find_year_before(
+fn find_last_year(
   night: Night,
   history: [Frozen<PastNight>],
   sizes: Sizes,
@@ -473,7 +480,7 @@ pub proof fn day_use_changes_nothing(
       after.nights[at],
     )
 
-    same_past_gives_same_year_before(
+    same_past_gives_same_last_year(
       hotel,
       fuller,
       sizes,
@@ -495,7 +502,7 @@ pub proof fn last_years_figures_are_exact(
 ) {
   require at < plan.nights
   claim if of_hotel(hotel, sizes, calendar, plan) returns compared
-      and compared.nights[at].year_before is some(past) {
+      and compared.nights[at].last_year is some(past) {
     coming = compared.nights[at]
     then = past.night.date.day_number()
     held_then = hotel_held(hotel, then, then - (at + 1))
@@ -517,7 +524,7 @@ pub proof fn last_year_changes_nothing_else(
   require not plan.shows_last_year, at < plan.nights
   claim if of_hotel(hotel, sizes, calendar, plan) returns plain
       and of_hotel(hotel, sizes, calendar, Plan { ..plan, shows_last_year: true }) returns fuller {
-    plain.nights[at] == ComingNight { ..fuller.nights[at], year_before: none }
+    plain.nights[at] == ComingNight { ..fuller.nights[at], last_year: none }
   }
 
   if of_hotel(hotel, sizes, calendar, plan) returns plain

@@ -84,7 +84,7 @@ pub spec fn fits(coming: ComingNight, max_rooms: Int) -> Bool {
   match_curves = coming.matches.map(past => past.curve)
   if coming.size is some(size) and size > max_rooms { return false }
   if any rooms in coming.so_far { rooms > max_rooms } { return false }
-  if coming.year_before is some(past) and any rooms in past.curve { rooms > max_rooms } {
+  if coming.last_year is some(past) and any rooms in past.curve { rooms > max_rooms } {
     return false
   }
 
@@ -108,7 +108,7 @@ pub fn peak(coming: ComingNight) -> Int {
 
   var counts = coming.so_far + coming.matches.flat_map(past => past.curve)
   if coming.size is some(size) { counts.push(size) }
-  if coming.year_before is some(past) { counts += past.curve }
+  if coming.last_year is some(past) { counts += past.curve }
   if coming.forecast is some(forecast) {
     counts += likely_path(coming) + [forecast.low, forecast.likely, forecast.high]
   }
@@ -154,7 +154,7 @@ fn size_marks(coming: ComingNight, plot: Plot) -> Html {
 fn last_year_line(coming: ComingNight, plot: Plot) -> Html {
   proved require fits(coming, plot.max_rooms)
 
-  past = coming.year_before else return ""
+  past = coming.last_year else return ""
   """
     <polyline class="last_year" points="{plot.line(past.curve)}"/>
 
@@ -217,7 +217,7 @@ fn caption(coming: ComingNight, frame: Frame) -> Html {
 
 fn tooltip(coming: ComingNight) -> Text {
   var text: Text = "{wording.full_date(coming.night.date)} {holiday_label(coming.night)}".trim()
-  if coming.year_before is some(past) {
+  if coming.last_year is some(past) {
     text.add("\nLast year: {wording.full_date(past.night.date)}")
   }
 

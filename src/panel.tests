@@ -131,8 +131,8 @@ test "the peak may be the size, but a small size hides no room that's held" {
 }
 
 fn with_last_year(curve: List<Int>) -> ComingNight {
-  year_before = Frozen.of(PastNight { night: Night { date: date("2025-03-25") }, curve })
-  ComingNight { ..tuesday(), year_before }
+  last_year = Frozen.of(PastNight { night: Night { date: date("2025-03-25") }, curve })
+  ComingNight { ..tuesday(), last_year }
 }
 
 test "last year's whole curve is over the band and under this year's, and has its date" {

@@ -76,7 +76,7 @@ proof fn same_past_gives_same_matches(
   )
 }
 
-proof fn same_past_gives_same_year_before(
+proof fn same_past_gives_same_last_year(
   a: Hotel,
   b: Hotel,
   sizes: Sizes,
@@ -86,19 +86,19 @@ proof fn same_past_gives_same_year_before(
   theirs: ComingNight,
 ) {
   require have_the_same_past(a, b, plan), ours.night == theirs.night
-  require has_its_year_before(a, sizes, calendar, plan, ours),
-    has_its_year_before(b, sizes, calendar, plan, theirs)
-  claim ours.year_before == theirs.year_before
+  require has_its_last_year(a, sizes, calendar, plan, ours),
+    has_its_last_year(b, sizes, calendar, plan, theirs)
+  claim ours.last_year == theirs.last_year
 
-  if ours.year_before is some(past) {
+  if ours.last_year is some(past) {
     same_past_opens_together(a, b, plan, past.night.date.day_number())
   }
 
-  if theirs.year_before is some(past) {
+  if theirs.last_year is some(past) {
     same_past_opens_together(b, a, plan, past.night.date.day_number())
   }
 
-  if ours.year_before is some(past) and theirs.year_before is some(other) {
+  if ours.last_year is some(past) and theirs.last_year is some(other) {
     last_year.there_is_only_one(ours.night, past.night, other.night, calendar, plan.season_days)
   }
 }
