@@ -132,14 +132,22 @@ fn section(hotel: HotelPace, own: Stack, grid: Grid, top: Int, plan: Plan) -> Ht
 }
 
 fn headline(hotel: HotelPace) -> Text {
-  weak = hotel.nights.count(coming => coming.forecast?.outlook == :weak)
-  sell_outs = hotel.nights.count(coming => coming.forecast?.outlook == :sell_out)
-  closed = hotel.nights.count(coming => coming.is_closed())
-  unknown = hotel.nights.count(coming => coming.forecast is none and not coming.is_closed())
+  var weak = 0, sell_outs = 0, closed = 0, no_forecast = 0
+  for coming in hotel.nights {
+    match coming.status() {
+      :closed => closed += 1
+      :no_forecast => no_forecast += 1
+      :forecast(made) => match made.outlook {
+        :weak => weak += 1
+        :sell_out => sell_outs += 1
+        :normal | :strong => {}
+      }
+    }
+  }
 
   var counts: List<Text> = [hotel.nights.size.with_noun("night", "nights"), "{weak} weak"]
   if sell_outs > 0 { counts.push(sell_outs.with_noun("sell-out", "sell-outs")) }
   if closed > 0 { counts.push("{closed} closed") }
-  counts.push("{unknown} with no forecast")
+  counts.push("{no_forecast} with no forecast")
   counts.join(" · ")
 }

@@ -42,10 +42,18 @@ pub data ComingNight {
   last_year: Frozen<PastNight>? = none,
 }
 
+// What the table and the chart say of a night. One that's open has no forecast only if it has too
+// few matches.
+pub type Status = closed | no_forecast | forecast(Forecast)
+
 pub data HotelPace { name: Text, nights: List<ComingNight> }
 
 pub fn ComingNight.held_now(self) -> Int { @so_far[0] }
-pub fn ComingNight.is_closed(self) -> Bool { @size == 0 }
+
+pub fn ComingNight.status(self) -> Status {
+  if @size == 0 { return :closed }
+  if @forecast is some(made) { :forecast(made) } else { :no_forecast }
+}
 
 // What last year's night held with the same number of days left.
 pub fn ComingNight.held_last_year(self) -> Int? { @last_year.map(past => past.curve[@days_left]) }

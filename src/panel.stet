@@ -4,7 +4,7 @@ import markup
 import ./forecasts { Forecast }
 import ./holidays { HolidayNight, Night }
 import ./lettering { Font }
-import ./pace { ComingNight }
+import ./pace { ComingNight, Status }
 import ./plot { Plot }
 import ./spread { Spread }
 import ./wording
@@ -31,22 +31,16 @@ pub fn draw(
   proved require fits(coming, max_rooms)
 
   plot = plot_in(frame, horizon, max_rooms, shows_sizes, fits_text)
-  note = figures(coming)
+  status = coming.status()
+  note = figures(coming.held_now(), status)
   fitted_note: Html = if fits_text { note_font.fitted(note, frame.width - 24) } else { "{note}" }
-
-  outlook: Str = if coming.is_closed() {
-    "closed"
-  } else {
-    coming.forecast?.outlook.name else "unknown"
-  }
-
-  ahead: Html = if coming.forecast is some(made) { forecast_marks(coming, made, plot) } else { "" }
+  ahead: Html = if status is :forecast(made) { forecast_marks(coming, made, plot) } else { "" }
   """
-    <g class="night {outlook}" transform="translate({frame.x} {frame.y})">
+    <g class="night {style_class(status)}" transform="translate({frame.x} {frame.y})">
     <title>{tooltip(coming)}</title>
     <rect class="card" width="{frame.width}" height="{frame.height}" rx="6"/>
     <text class="date" x="12" y="22">{wording.short_date(coming.night.date)}</text>
-    <text class="verdict end" x="{frame.width - 12}" y="22">{verdict(coming)}</text>
+    <text class="verdict end" x="{frame.width - 12}" y="22">{verdict(status)}</text>
     <text class="note" x="12" y="40">{fitted_note}</text>
     {plot.axes()}
     {band(coming, plot)}
@@ -142,7 +136,7 @@ fn size_marks(coming: ComingNight, plot: Plot) -> Html {
   proved require fits(coming, plot.max_rooms)
 
   size = coming.size else return ""
-  if coming.is_closed() { return "" }
+  if coming.status() is :closed { return "" }
   occupancy = coming.occupancy().map(percent => " · occupancy {percent}%") else ""
   """
     <line class="size" x1="{plot.left}" x2="{plot.right}" y1="{plot.y(size)}" y2="{plot.y(size)}"/>
@@ -174,21 +168,33 @@ fn forecast_marks(coming: ComingNight, forecast: Forecast, plot: Plot) -> Html {
     """
 }
 
-fn verdict(coming: ComingNight) -> Str {
-  if coming.is_closed() { return "■ closed" }
-  made = coming.forecast else return "no forecast"
-  match made.outlook {
-    :weak => "▼ WEAK"
-    :normal => ""
-    :strong => "▲ strong"
-    :sell_out => "★ sell-out"
+fn style_class(status: Status) -> Text {
+  match status {
+    :closed => "closed"
+    :no_forecast => "unknown"
+    :forecast(made) => made.outlook.name
   }
 }
 
-fn figures(coming: ComingNight) -> Text {
-  if coming.is_closed() { return "{coming.held_now()} held · no rooms for sale" }
-  forecast = coming.forecast else return "{coming.held_now()} held · too few matches"
-  "{coming.held_now()} held · likely {forecast.likely} · usual {forecast.usual}"
+fn verdict(status: Status) -> Str {
+  match status {
+    :closed => "■ closed"
+    :no_forecast => "no forecast"
+    :forecast(made) => match made.outlook {
+      :weak => "▼ WEAK"
+      :normal => ""
+      :strong => "▲ strong"
+      :sell_out => "★ sell-out"
+    }
+  }
+}
+
+fn figures(held: Int, status: Status) -> Text {
+  match status {
+    :closed => "{held} held · no rooms for sale"
+    :no_forecast => "{held} held · too few matches"
+    :forecast(made) => "{held} held · likely {made.likely} · usual {made.usual}"
+  }
 }
 
 fn holiday_label(night: Night) -> Text {

@@ -41,26 +41,27 @@ pub fn text(hotels: [HotelPace], plan: Plan) -> Text {
 }
 
 fn cell(column: Column, hotel: Str, coming: ComingNight) -> Text {
-  match (column, coming.forecast) {
+  match (column, coming.status()) {
     (:hotel, _) => hotel
     (:night, _) => "{wording.weekday(coming.night.date)} {coming.night.date}"
     (:held, _) => "{coming.held_now()}"
     (:ly_held, _) => coming.held_last_year().map(rooms => "{rooms}") else "-"
     (:ahead, _) => coming.ahead_of_last_year().map(rooms => with_sign(rooms)) else "-"
     (:ly_final, _) => coming.final_last_year().map(rooms => "{rooms}") else "-"
-    (:likely, some(forecast)) => "{forecast.likely}"
-    (:range, some(forecast)) => "{forecast.low}-{forecast.high}"
-    (:usual, some(forecast)) => "{forecast.usual}"
-    (:likely | :range | :usual, none) => "-"
+    (:likely, :forecast(forecast)) => "{forecast.likely}"
+    (:range, :forecast(forecast)) => "{forecast.low}-{forecast.high}"
+    (:usual, :forecast(forecast)) => "{forecast.usual}"
+    (:likely | :range | :usual, :closed | :no_forecast) => "-"
     (:size, _) => coming.size.map(size => "{size}") else "-"
     (:occupancy, _) => coming.occupancy().map(percent => "{percent}%") else "-"
     (:matches, _) => "{coming.matches.size}"
-    (:outlook, some(forecast)) => match forecast.outlook {
+    (:outlook, :forecast(forecast)) => match forecast.outlook {
       :weak => "WEAK"
       :normal | :strong => forecast.outlook.name
       :sell_out => "sell-out"
     }
-    (:outlook, none) => if coming.is_closed() { "closed" } else { "no forecast" }
+    (:outlook, :closed) => "closed"
+    (:outlook, :no_forecast) => "no forecast"
     (:holiday, _) => coming.night.holiday_label()
   }
 }
