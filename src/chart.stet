@@ -2,9 +2,10 @@
 import markup
 import unicode
 import ./banners { Stack }
+import ./compared { HotelPace }
 import ./lettering { Font }
-import ./pace { HotelPace, Plan }
 import ./panel { Frame }
+import ./plans { Plan }
 import ./warnings { Warnings }
 import ./wording
 

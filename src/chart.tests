@@ -1,12 +1,12 @@
 import ./fixtures { inn_holidays, inn_ledger, plan_for }
 import ./holidays
 import ./ledger
+import ./pace
+import ./plans { Days }
 import ./read_chart { Page, Panel }
 import ./sizes { Sizes }
 
-fn grid_for(as_of: Str, nights: pace.Days) -> Grid {
-  Grid.of(plan_for(as_of, nights, horizon: 731))
-}
+fn grid_for(as_of: Str, nights: Days) -> Grid { Grid.of(plan_for(as_of, nights, horizon: 731)) }
 
 test "Mondays are in the first column" {
   expect grid_for("2026-03-22", 28).frame(0, 0).x == margin
@@ -15,7 +15,7 @@ test "Mondays are in the first column" {
   expect from_wednesday.frame(5, 0) is Frame { x: 24, y: 270, .. }
 }
 
-test "panels stay on the page, and clear of each other" (nights: pace.Days) {
+test "panels stay on the page, and clear of each other" (nights: Days) {
   grid = grid_for("2026-03-24", nights)
   for at in 0..nights {
     frame = grid.frame(at, 0)
@@ -28,7 +28,7 @@ test "panels stay on the page, and clear of each other" (nights: pace.Days) {
 const marks: List<Text> = ["band", "core", "median", "range", "ahead", "final", "held", "today"]
 
 // Three hotels of very different sizes, each of which is busiest on a different night.
-fn chain_chart(as_of: Str, nights: pace.Days) -> Page {
+fn chain_chart(as_of: Str, nights: Days) -> Page {
   rows = """
     Abbey,1,booked,2026-03-01,2026-03-02,2026-03-03,1
     Abbey,2,booked,2026-03-01,2026-03-25,2026-03-26,900

@@ -1,7 +1,7 @@
 // Helpers and a small hotel that several modules' tests share.
 import time { Date }
 import ./forecasts { Policy }
-import ./pace { Days, Plan }
+import ./plans { Days, Plan }
 
 pub const ledger_header = "hotel,reservation,event,date,arrival,departure,rooms\n"
 

@@ -9,7 +9,8 @@ import ./holidays
 import ./ledger { Ledger }
 import ./matching { SeasonDays }
 import ./names
-import ./pace { Days, Plan }
+import ./pace
+import ./plans { Days, Plan }
 import ./sheet { BadRow }
 import ./sizes { RoomsList }
 import ./summary

@@ -1,71 +1,17 @@
 // Sets each of a hotel's coming nights beside the past nights that resemble it.
 import time { Date, DayNumber }
+import ./compared { ComingNight, HotelPace, PastNight }
 import ./curves { Curve }
 import ./forecasts { Forecast, Policy }
 import ./holidays { Calendar, Night }
 import ./last_year
 import ./ledger { Hotel }
-import ./matching { SeasonDays, are_alike, are_comparable, resembles, suits_size }
+import ./matching { are_alike, are_comparable, resembles, suits_size }
+import ./plans { Days, Plan }
 import ./reservations { held }
-import ./sizes { RoomsForSale, Sizes }
+import ./sizes { Sizes }
 
 part proofs/pace
-
-// A number of days or nights, up to two years.
-pub type Days = Int where 1 <= it <= 731
-
-// Everything is seen from the end of the day `as_of`. The curves begin `horizon` days out.
-// The table and the chart only have a place for sizes if there's a rooms list.
-pub data Plan {
-  as_of: Date,
-  nights: Days,
-  horizon: Days,
-  history_from: Date?,
-  season_days: SeasonDays,
-  policy: Policy,
-  shows_sizes: Bool = false,
-  shows_last_year: Bool = false,
-} where nights <= horizon, as_of.plus_days(nights) is not none
-
-pub data PastNight { night: Night, curve: Curve }
-
-// `so_far` is the part of the curve that's known: item n is the rooms held n days ago.
-// A past night may match a hundred coming ones, so they share it.
-// `last_year` is last year's night, if the plan shows those and there's one to compare with.
-pub data ComingNight {
-  night: Night,
-  size: RoomsForSale? = none,
-  days_left: Days,
-  so_far: List<Int>,
-  matches: List<Frozen<PastNight>>,
-  forecast: Forecast?,
-  last_year: Frozen<PastNight>? = none,
-}
-
-// What the table and the chart say of a night. One that's open has no forecast only if it has too
-// few matches.
-pub type Status = closed | no_forecast | forecast(Forecast)
-
-pub data HotelPace { name: Text, nights: List<ComingNight> }
-
-pub fn ComingNight.held_now(self) -> Int { @so_far[0] }
-
-pub fn ComingNight.status(self) -> Status {
-  if @size == 0 { return :closed }
-  if @forecast is some(made) { :forecast(made) } else { :no_forecast }
-}
-
-// What last year's night held with the same number of days left.
-pub fn ComingNight.held_last_year(self) -> Int? { @last_year.map(past => past.curve[@days_left]) }
-pub fn ComingNight.ahead_of_last_year(self) -> Int? { @held_now() - try @held_last_year() }
-pub fn ComingNight.final_last_year(self) -> Int? { @last_year.map(past => past.curve[0]) }
-
-// The likely count as a percentage of the size, rounded down.
-pub fn ComingNight.occupancy(self) -> Int? {
-  forecast = try @forecast
-  size = try @size
-  100 * forecast.likely / size
-}
 
 spec fn hotel_held(hotel: Hotel, night: Int, day: Int) -> Int {
   hotel.reservations.sum(each => held(each, night, day))

@@ -1,10 +1,10 @@
 // Draws one coming night: its curve over its matches' band, its forecast and any curve of last
 // year's.
 import markup
+import ./compared { ComingNight, Status }
 import ./forecasts { Forecast }
 import ./holidays { HolidayNight, Night }
 import ./lettering { Font }
-import ./pace { ComingNight, Status }
 import ./plot { Plot }
 import ./spread { Spread }
 import ./wording

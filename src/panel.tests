@@ -1,6 +1,6 @@
+import ./compared { PastNight }
 import ./fixtures { date }
 import ./holidays { HolidayNight, Night }
-import ./pace { PastNight }
 import ./read_chart
 
 fn tuesday() -> ComingNight {

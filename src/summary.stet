@@ -1,6 +1,7 @@
 // The table that the command prints, with a line for each coming night.
 import unicode { Align }
-import ./pace { ComingNight, HotelPace, Plan }
+import ./compared { ComingNight, HotelPace }
+import ./plans { Plan }
 import ./wording
 
 table Column | align: Align {

@@ -2,9 +2,10 @@
 // weren't holidays. It also warns of nights whose guests won't all have a room.
 import system
 import time { Date, DayNumber }
+import ./compared { HotelPace }
 import ./holidays { Calendar }
 import ./ledger { Hotel }
-import ./pace { HotelPace, Plan }
+import ./plans { Plan }
 import ./sizes { RoomsList, Sizes }
 
 // A hotel that's open doesn't go more nights than this without a new guest.

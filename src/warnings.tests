@@ -1,5 +1,6 @@
 import ./fixtures { date, ledger_header, plan_for }
 import ./holidays
+import ./pace
 
 // The spans that are warned of, for a hotel with a week's stay from each of `arrivals`. The one
 // coming night is a Fair, as was the night `fair`.
