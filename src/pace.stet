@@ -16,62 +16,21 @@ part pace_rules, pace_theorems, proofs/pace
 pub fn of_hotel(hotel: Hotel, sizes: Sizes, calendar: Calendar, plan: Plan) -> HotelPace {
   claim result.nights.size == plan.nights
   claim every at, coming in result.nights {
-    coming.days_left == at + 1
-      and coming.night.date.day_number() == plan.as_of.day_number() + at + 1
+    is_the_right_night(at + 1, sizes, calendar, plan, coming)
   }
 
-  claim every coming in result.nights { coming.size == sizes.on(coming.night.date.day_number()) }
   claim every coming in result.nights { is_counted_so_far(hotel, coming, plan) }
+  claim every coming in result.nights {
+    has_exactly_its_matches(hotel, sizes, calendar, plan, coming)
+  }
+
   claim every coming in result.nights { has_its_own_forecast(coming, plan.policy) }
-
-  claim every coming in result.nights {
-    every past in coming.matches {
-      is_over_and_counted(hotel, past, plan)
-        and is_on_record(hotel, past.night.date.day_number(), plan)
-        and are_matched(coming.night, past.night, sizes, plan)
-    }
-  }
-
-  // No match is missed, and none is counted twice.
-  claim every coming in result.nights {
-    has_every_match(coming.matches, coming.night, hotel, sizes, calendar, plan)
-      and is_in_date_order(coming.matches)
-  }
-
-  // No night has its holidays dropped, which would make it pass for an ordinary one.
-  claim every coming in result.nights {
-    calendar.lists(coming.night) and every past in coming.matches { calendar.lists(past.night) }
-  }
-
-  // No forecast counts on a room that isn't for sale.
-  claim every coming in result.nights {
-    if coming.forecast is some(made) and coming.size is some(size) {
-      [made.likely, made.low, made.high, made.usual].all(rooms => rooms <= size)
-    }
-  }
-
-  // A closed night gets no forecast, and never passes for a night that sold nothing.
-  claim every coming in result.nights {
-    if coming.size == 0 { coming.forecast is none }
-  }
-
-  claim every coming in result.nights {
-    every past in coming.matches { sizes.on(past.night.date.day_number()) != 0 }
-  }
-
   claim every coming in result.nights { has_its_last_year(hotel, sizes, calendar, plan, coming) }
 
-  // No night looks behind last year for being set beside a holiday, a closed night or one that's
-  // still selling, and no holiday is set beside anything but itself.
-  claim every coming in result.nights {
-    if coming.last_year is some(past) {
-      past.night.date.day_number() <= plan.as_of.day_number()
-        and sizes.on(past.night.date.day_number()) != 0
-        and calendar.lists(past.night)
-        and (coming.night.holidays.size + past.night.holidays.size == 0
-          or matching.share_a_holiday(coming.night, past.night))
-    }
-  }
+  // These rule out the harm that a mistake in those rules could do.
+  claim every coming in result.nights { stays_within_its_size(coming) }
+  claim every coming in result.nights { leaves_out_closed_nights(sizes, coming) }
+  claim every coming in result.nights { has_a_fair_last_year(sizes, calendar, plan, coming) }
 
   nights = List.filled_by(plan.nights, at => {
     calendar.night(plan.as_of.plus_days(at + 1) else panic("a Plan's nights are all dates"))

@@ -15,23 +15,6 @@ proof fn same_past_opens_together(a: Hotel, b: Hotel, plan: Plan, day: Int) {
   claim if has_opened(a, day) { has_opened(b, day) }
 }
 
-spec fn has_exactly_its_matches(
-  hotel: Hotel,
-  sizes: Sizes,
-  calendar: Calendar,
-  plan: Plan,
-  coming: ComingNight,
-) -> Bool {
-  has_every_match(coming.matches, coming.night, hotel, sizes, calendar, plan)
-    and is_in_date_order(coming.matches)
-    and every past in coming.matches {
-      is_over_and_counted(hotel, past, plan)
-        and is_on_record(hotel, past.night.date.day_number(), plan)
-        and are_matched(coming.night, past.night, sizes, plan)
-        and calendar.lists(past.night)
-    }
-}
-
 proof fn same_past_shares_matches(
   a: Hotel,
   b: Hotel,
