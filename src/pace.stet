@@ -46,7 +46,7 @@ pub fn of_hotel(hotel: Hotel, sizes: Sizes, calendar: Calendar, plan: Plan) -> H
       }
     }
   } by {
-    prove has_every_match(history, night, hotel, Sizes {}, calendar, plan)
+    prove has_every_like_night(history, night, hotel, calendar, plan)
   }
 
   own_curves = curves_of(hotel, nights, plan)
@@ -89,10 +89,7 @@ fn past_nights(
       and calendar.lists(past.night)
   }
 
-  // With no sizes, no night is left out for its size.
-  claim every night in wanted {
-    has_every_match(result, night, hotel, Sizes {}, calendar, plan)
-  }
+  claim every night in wanted { has_every_like_night(result, night, hotel, calendar, plan) }
 
   claim is_in_date_order(result)
 

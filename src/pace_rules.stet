@@ -53,6 +53,23 @@ spec fn are_matched(night: Night, other: Night, sizes: Sizes, plan: Plan) -> Boo
     and are_comparable(sizes.on(night.date.day_number()), sizes.on(other.date.day_number()))
 }
 
+// Whether `found` has every night on record that resembles `night`, whatever their sizes.
+spec fn has_every_like_night(
+  found: [Frozen<PastNight>],
+  night: Night,
+  hotel: Hotel,
+  calendar: Calendar,
+  plan: Plan,
+) -> Bool {
+  every other: Night {
+    if calendar.lists(other)
+        and is_on_record(hotel, other.date.day_number(), plan)
+        and are_alike(night, other, plan.season_days) {
+      any past in found { past.night == other }
+    }
+  }
+}
+
 spec fn has_every_match(
   found: [Frozen<PastNight>],
   night: Night,
