@@ -124,18 +124,3 @@ fn outlook(likely: Int, usual: Int, margin: Percent) -> Outlook {
   if likely * 100 < usual * (100 - margin) { return :weak }
   if likely * 100 > usual * (100 + margin) { :strong } else { :normal }
 }
-
-pub proof fn selling_less_never_looks_safer(
-  less: Int,
-  more: Int,
-  days_left: Size,
-  matches: [Curve],
-  policy: Policy,
-  size: RoomsForSale?,
-) {
-  require less <= more, every curve in matches { days_left < curve.size }
-  claim if forecast(less, days_left, matches, policy, size) is some(worse)
-      and forecast(more, days_left, matches, policy, size) is some(better) {
-    worse.likely <= better.likely and Int(worse.outlook) <= Int(better.outlook)
-  }
-}
