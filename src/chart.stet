@@ -122,7 +122,7 @@ fn section(hotel: HotelPace, own: Stack, grid: Grid, top: Int, plan: Plan) -> Ht
 
   // A rooms list can add to the counts, which leaves less room for the name.
   counts = headline(hotel)
-  name = lettering.set_apart(unicode.truncate(hotel.name, 100))
+  name = lettering.set_apart(unicode.truncate(hotel.name(), 100))
   room = page_width - 2 * margin - 2 * gap - headline_font.width_of(counts)
   heading: Html = if fits_text { name_font.fitted(name, room) } else { "{name}" }
   """

@@ -2,8 +2,9 @@
 import ./curves { Curve }
 import ./forecasts { Forecast }
 import ./holidays { Night }
+import ./ledger { Hotel }
 import ./plans { Days }
-import ./sizes { RoomsForSale }
+import ./sizes { RoomsForSale, Sizes }
 
 pub data PastNight { night: Night, curve: Curve }
 
@@ -24,7 +25,10 @@ pub data ComingNight {
 // few matches.
 pub type Status = closed | no_forecast | forecast(Forecast)
 
-pub data HotelPace { name: Text, nights: List<ComingNight> }
+// A hotel's coming nights, with the rows and the sizes that they were worked out from.
+pub data HotelPace { hotel: read Hotel, sizes: Sizes, nights: List<ComingNight> }
+
+pub fn HotelPace.name(self) -> Str { @hotel.name }
 
 pub fn ComingNight.held_now(self) -> Int { @so_far[0] }
 

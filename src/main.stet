@@ -6,7 +6,7 @@ import time { Date }
 import ./chart
 import ./forecasts { MinMatches, Percent, Policy }
 import ./holidays
-import ./ledger { Ledger }
+import ./ledger { Hotel, Ledger }
 import ./matching { SeasonDays }
 import ./names
 import ./pace
@@ -86,9 +86,12 @@ fn date_warning(as_of: Date?, last_day: Date, today_in_utc: Date) -> Text? {
   "the latest row is dated {last_day}, which is in the future; if that's a slip, mend it or give --as-of"
 }
 
-fn keep_hotel(edit records: Ledger, name: Str) {
-  records.hotels.retain(hotel => names.key(hotel.name) == names.key(name))
-  if records.hotels.is_empty() { fail bad_argument("no hotel is called {name}") }
+// All of the hotels, or just the one that --hotel names.
+fn shown_hotels(records: Ledger, only: Text?) -> [Hotel] {
+  name = only else return records.hotels
+  at = records.hotels.find_where(hotel => names.key(hotel.name) == names.key(name))
+    else fail bad_argument("no hotel is called {name}")
+  records.hotels[at..=at]
 }
 
 fn check_not_an_input(out: cli.File, options: Options) {
@@ -102,28 +105,21 @@ fn check_not_an_input(out: cli.File, options: Options) {
 fn run(options: Options) {
   if options.out is some(out) { check_not_an_input(out, options) }
 
-  var records = load(options.reservations, ledger.parse)
+  records = load(options.reservations, ledger.parse)
   calendar = load(options.holidays, holidays.parse)
   rooms_list = if options.rooms is some(file) { load(file, sizes.parse) } else { RoomsList.empty() }
 
-  // This needs every hotel in the file, so it comes before --hotel drops any.
-  unknown_hotels = warnings.of_rooms_list(rooms_list, records.hotels)
-  if options.hotel is some(name) { keep_hotel(edit records, name) }
-
+  shown = shown_hotels(records, options.hotel)
   plan = options.plan(records.last_day)
-  hotel_sizes = records.hotels.map(hotel => rooms_list.sizes_of(hotel.name))
-  hotels = List.filled_by(records.hotels.size, at => {
-    pace.of_hotel(records.hotels[at], hotel_sizes[at], calendar, plan)
-  })
+  hotels = shown.map(hotel => pace.of_hotel(hotel, rooms_list.sizes_of(hotel.name), calendar, plan))
 
-  var general = warnings.of_calendar(calendar, plan) + unknown_hotels
+  var general =
+    warnings.of_calendar(calendar, plan) + warnings.of_rooms_list(rooms_list, records.hotels)
   if date_warning(options.as_of, records.last_day, time.date(Clock.now())) is some(warning) {
     general.insert(0, warning)
   }
 
-  found = Warnings.of(general, List.filled_by(hotels.size, at => {
-    warnings.of_hotel(records.hotels[at], hotel_sizes[at], hotels[at], plan.as_of)
-  }))
+  found = Warnings.of(general, hotels.map(hotel => warnings.of_hotel(hotel, plan.as_of)))
 
   for warning in found.in_order() { io.print_error("pace: {warning}") }
 

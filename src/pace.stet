@@ -14,6 +14,7 @@ import ./sizes { Sizes }
 part pace_rules, pace_theorems, proofs/pace
 
 pub fn of_hotel(hotel: Hotel, sizes: Sizes, calendar: Calendar, plan: Plan) -> HotelPace {
+  from hotel
   claim result.nights.size == plan.nights
   claim every at, coming in result.nights {
     is_the_right_night(at + 1, sizes, calendar, plan, coming)
@@ -51,7 +52,8 @@ pub fn of_hotel(hotel: Hotel, sizes: Sizes, calendar: Calendar, plan: Plan) -> H
 
   own_curves = curves_of(hotel, nights, plan)
   HotelPace {
-    name: hotel.name,
+    hotel,
+    sizes,
     nights: List.filled_by(
       nights.size,
       at => compare(nights[at], own_curves[at], history, sizes, calendar, plan),

@@ -34,7 +34,7 @@ pub fn text(hotels: [HotelPace], plan: Plan) -> Text {
   var rows: List<List<Text>> = [columns.map(column => column.name.replace("_", "-"))]
   for hotel in hotels {
     for coming in hotel.nights {
-      rows.push(columns.map(column => cell(column, hotel.name, coming)))
+      rows.push(columns.map(column => cell(column, hotel.name(), coming)))
     }
   }
 

@@ -53,7 +53,8 @@ pub fn of_rooms_list(list: RoomsList, hotels: [Hotel]) -> List<Text> {
     .map(name => "the rooms list names {name}, which has no reservations")
 }
 
-pub fn of_hotel(hotel: Hotel, sizes: Sizes, compared: HotelPace, as_of: Date) -> List<Text> {
+pub fn of_hotel(compared: HotelPace, as_of: Date) -> List<Text> {
+  hotel = compared.hotel
   var warnings = List<Text>()
 
   // An export of recent bookings lacks the older ones for its first nights.
@@ -74,7 +75,7 @@ pub fn of_hotel(hotel: Hotel, sizes: Sizes, compared: HotelPace, as_of: Date) ->
   }
 
   // A lull does no harm unless a coming night is compared with it.
-  for lull in long_lulls(hotel, sizes, as_of.day_number()) {
+  for lull in long_lulls(hotel, compared.sizes, as_of.day_number()) {
     if not has_a_match(compared, lull.first, lull.last) { continue }
     warnings.push(
       "no stay began from {Date.from_day_number(lull.first)} to {Date.from_day_number(lull.last)},"

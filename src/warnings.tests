@@ -10,7 +10,7 @@ fn spans(arrivals: [Str], fair: Str, as_of: Str = "2025-12-01", size_rows: Str =
   calendar = holidays.parse("date,holiday\n{fair},Fair\n{later(as_of, 1)},Fair")
   plan = plan_for(as_of, nights: 1, horizon: 1)
   own = sizes.parse("hotel,from,rooms\n{size_rows}").sizes_of("Inn")
-  of_hotel(hotel, own, pace.of_hotel(hotel, own, calendar, plan), plan.as_of)
+  of_hotel(pace.of_hotel(hotel, own, calendar, plan), plan.as_of)
     .filter_map(warning => warning.strip_prefix("Inn: no stay began from "))
     .map(rest => rest.cut(',').0)
 }
