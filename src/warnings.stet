@@ -53,47 +53,49 @@ pub fn of_rooms_list(list: RoomsList, hotels: [Hotel]) -> List<Text> {
     .map(name => "the rooms list names {name}, which has no reservations")
 }
 
-pub fn of_hotel(compared: HotelPace, as_of: Date) -> List<Text> {
-  hotel = compared.hotel
-  var warnings = List<Text>()
+pub fn of_hotel(pace: HotelPace, as_of: Date) -> List<Text> {
+  own = short_export(pace) + early_end(pace, as_of) + matched_lulls(pace, as_of) + overbooking(pace)
+  own.map(warning => "{pace.name()}: {warning}")
+}
 
-  // An export of recent bookings lacks the older ones for its first nights.
-  if earliest_row(hotel) is some(earliest) {
-    // A match is over before a coming night, so even the last date is after them all.
-    complete_from = earliest.plus_days(booking_days) else last_date
-    if has_a_match(compared, earliest.day_number(), complete_from.day_number() - 1) {
-      warnings.push(
-        "the earliest row is dated {earliest}, so matches before {complete_from} may lack bookings;"
-          + " if so, add the older rows or give --history-from"
-      )
-    }
-  }
+// An export of recent bookings lacks the older ones for its first nights.
+fn short_export(pace: HotelPace) -> List<Text> {
+  earliest = earliest_row(pace.hotel) else return []
 
-  // Each hotel's export may end on a different day.
-  if latest_row(hotel) is some(latest) and latest < as_of {
-    warnings.push("the latest row is dated {latest}, so the days since count as having no bookings")
-  }
+  // A match is over before a coming night, so even the last date is after them all.
+  complete_from = earliest.plus_days(booking_days) else last_date
+  if not has_a_match(pace, earliest.day_number(), complete_from.day_number() - 1) { return [] }
+  [
+    "the earliest row is dated {earliest}, so matches before {complete_from} may lack bookings;"
+      + " if so, add the older rows or give --history-from",
+  ]
+}
 
-  // A lull does no harm unless a coming night is compared with it.
-  for lull in long_lulls(hotel, compared.sizes, as_of.day_number()) {
-    if not has_a_match(compared, lull.first, lull.last) { continue }
-    warnings.push(
+// Each hotel's export may end on a different day.
+fn early_end(pace: HotelPace, as_of: Date) -> List<Text> {
+  latest = latest_row(pace.hotel) else return []
+  if latest >= as_of { return [] }
+  ["the latest row is dated {latest}, so the days since count as having no bookings"]
+}
+
+// A lull does no harm unless a coming night is compared with it.
+fn matched_lulls(pace: HotelPace, as_of: Date) -> List<Text> {
+  long_lulls(pace.hotel, pace.sizes, as_of.day_number())
+    .filter(lull => has_a_match(pace, lull.first, lull.last))
+    .map(lull => {
       "no stay began from {Date.from_day_number(lull.first)} to {Date.from_day_number(lull.last)},"
         + " yet some of those nights are matches;"
         + " if the rows are wrong, mend them or give --history-from"
-    )
-  }
+    })
+}
 
-  overbooked =
-    compared.nights.filter(coming => coming.size is some(size) and coming.held_now() > size)
-  if overbooked.first() is some(first) {
-    warnings.push(
-      "more rooms are held than are for sale on {overbooked.size} of the coming nights,"
-        + " first on {first.night.date}"
-    )
-  }
-
-  warnings.map(warning => "{hotel.name}: {warning}")
+fn overbooking(pace: HotelPace) -> List<Text> {
+  nights = pace.nights.filter(coming => coming.size is some(size) and coming.held_now() > size)
+  first = nights.first() else return []
+  [
+    "more rooms are held than are for sale on {nights.size} of the coming nights,"
+      + " first on {first.night.date}",
+  ]
 }
 
 fn earliest_row(hotel: Hotel) -> Date? {
@@ -120,8 +122,8 @@ fn long_lulls(hotel: Hotel, sizes: Sizes, as_of: DayNumber) -> List<Lull> {
   lulls
 }
 
-fn has_a_match(compared: HotelPace, first: Int, last: Int) -> Bool {
-  compared.nights.any(
+fn has_a_match(pace: HotelPace, first: Int, last: Int) -> Bool {
+  pace.nights.any(
     coming => coming.matches.any(past => first <= past.night.date.day_number() <= last)
   )
 }
