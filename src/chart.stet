@@ -6,7 +6,7 @@ import ./compared { HotelPace }
 import ./lettering { Font }
 import ./panel { Frame }
 import ./plans { Plan }
-import ./warnings { Warnings }
+import ./warnings { Warning }
 import ./wording
 
 const style: Html = embed "chart_style.html"
@@ -56,16 +56,15 @@ fn Grid.frame(self, night_index: Int, top: Int) -> Frame {
   }
 }
 
-pub fn svg(hotels: [HotelPace], found: Warnings, plan: Plan) -> Text {
-  require found.by_hotel.size == hotels.size
-
+pub fn svg(hotels: [HotelPace], found: [Warning], plan: Plan) -> Text {
   grid = Grid.of(plan)
   rows = (grid.skipped + plan.nights).ceil_div(grid.columns)
-  general = banners_at(header_height, found.general)
+  by_hotel = found.group_by(warning => warning.hotel)
+  general = banners_at(header_height, by_hotel.get(none) else [])
 
   var parts: List<Html> = [general.markup], top = header_height + general.height
-  for at, hotel in hotels {
-    own = banners_at(top + hotel_heading_height, found.by_hotel[at])
+  for hotel in hotels {
+    own = banners_at(top + hotel_heading_height, by_hotel.get(some(hotel.name())) else [])
     parts.push(section(hotel, own, grid, top, plan))
     top += hotel_heading_height + own.height + rows * grid.row_height
   }
@@ -94,8 +93,8 @@ fn more_legend(plan: Plan) -> Html {
   "{sizes}<g transform=\"translate({x} 100)\">{last_year_key}</g>"
 }
 
-fn banners_at(top: Int, lines: [LogLine]) -> Stack {
-  banners.draw(lines, margin, top, page_width - 2 * margin)
+fn banners_at(top: Int, found: [Warning]) -> Stack {
+  banners.draw(found.map(warning => warning.line), margin, top, page_width - 2 * margin)
 }
 
 // A hotel's panels share one scale, so that its nights can be compared by eye.

@@ -39,7 +39,7 @@ fn chain_chart(as_of: Str, nights: Days) -> Page {
   calendar = holidays.parse(inn_holidays)
   hotels = ledger.parse(inn_ledger + rows).hotels
     .map(hotel => pace.of_hotel(hotel, Sizes {}, calendar, plan))
-  read_chart.page(svg(hotels, Warnings.of([], [[], [], []]), plan))
+  read_chart.page(svg(hotels, [], plan))
 }
 
 fn are_apart(a: Panel, b: Panel) -> Bool {

@@ -14,7 +14,7 @@ import ./plans { Days, Plan }
 import ./sheet { BadRow }
 import ./sizes { RoomsList }
 import ./summary
-import ./warnings { Warnings }
+import ./warnings
 
 // Compares each coming night's bookings with past nights like it, and warns of those that will
 // sell poorly.
@@ -79,13 +79,6 @@ fn Options.plan(self, last_day: Date) -> Plan {
   }
 }
 
-// Without --as-of, one mistyped date would move every hotel's nights into the future.
-fn date_warning(as_of: Date?, last_day: Date, today_in_utc: Date) -> Text? {
-  // A hotel's date may be a day ahead of UTC.
-  if as_of is not none or time.days_between(today_in_utc, last_day) <= 1 { return none }
-  "the latest row is dated {last_day}, which is in the future; if that's a slip, mend it or give --as-of"
-}
-
 // All of the hotels, or just the one that --hotel names.
 fn shown_hotels(records: Ledger, only: Text?) -> [Hotel] {
   name = only else return records.hotels
@@ -113,15 +106,10 @@ fn run(options: Options) {
   plan = options.plan(records.last_day)
   hotels = shown.map(hotel => pace.of_hotel(hotel, rooms_list.sizes_of(hotel.name), calendar, plan))
 
-  var general =
-    warnings.of_calendar(calendar, plan) + warnings.of_rooms_list(rooms_list, records.hotels)
-  if date_warning(options.as_of, records.last_day, time.date(Clock.now())) is some(warning) {
-    general.insert(0, warning)
-  }
-
-  found = Warnings.of(general, hotels.map(hotel => warnings.of_hotel(hotel, plan.as_of)))
-
-  for warning in found.in_order() { io.print_error("pace: {warning}") }
+  today_in_utc = time.date(Clock.now())
+  inputs = warnings.Inputs { records, calendar, rooms_list, as_of: options.as_of, today_in_utc }
+  found = warnings.of_run(inputs, hotels, plan)
+  for warning in found { io.print_error("pace: {warning.line}") }
 
   if options.out is some(out) {
     io.save(out.path(), chart.svg(hotels, found, plan)) catch e {

@@ -102,6 +102,3 @@ test "the defaults and the limits are those that the notes give" with scenarios 
       == CommandResult { stdout: three_nights, stderr: from_march }
   })
 }
-
-expect date_warning(none, fixtures.date("2026-03-24"), fixtures.date("2026-03-23")) is none
-expect date_warning(none, fixtures.date("2026-03-25"), fixtures.date("2026-03-23")) is not none

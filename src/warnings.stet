@@ -4,7 +4,7 @@ import system
 import time { Date, DayNumber }
 import ./compared { HotelPace }
 import ./holidays { Calendar }
-import ./ledger { Hotel }
+import ./ledger { Hotel, Ledger }
 import ./plans { Plan }
 import ./sizes { RoomsList, Sizes }
 
@@ -23,11 +23,37 @@ const max_days_to_next = 400
 // Nights in a row on which no stay began, including both ends.
 data Lull { first: DayNumber, last: DayNumber }
 
-// All of a run's warnings, as they're both printed and drawn. `by_hotel` is in the hotels' order.
-pub data Warnings { general: List<LogLine>, by_hotel: List<List<LogLine>> }
+// What the warnings go by, apart from the compared nights. `records` has every hotel, even with
+// --hotel, and `as_of` is that option, if it was given.
+pub data Inputs {
+  records: read Ledger,
+  calendar: read Calendar,
+  rooms_list: read RoomsList,
+  as_of: Date?,
+  today_in_utc: Date,
+}
 
-pub fn Warnings.of(general: [Text], by_hotel: [List<Text>]) -> Warnings {
-  Warnings { general: general.map(safe_line), by_hotel: by_hotel.map(own => own.map(safe_line)) }
+// `hotel` names the hotel whose own warning this is, or is none for one about the whole run.
+pub data Warning { hotel: Text?, line: LogLine }
+
+// Every warning that a run has, in the order in which they're both printed and drawn.
+pub fn of_run(inputs: Inputs, hotels: [HotelPace], plan: Plan) -> List<Warning> {
+  general = future_date(inputs.as_of, inputs.records.last_day, inputs.today_in_utc)
+    + unlisted_holidays(inputs.calendar, plan)
+    + unknown_hotels(inputs.rooms_list, inputs.records.hotels)
+
+  var found = general.map(words => Warning { hotel: none, line: safe_line(words) })
+  for pace in hotels {
+    own = short_export(pace)
+      + early_end(pace, plan.as_of)
+      + matched_lulls(pace, plan.as_of)
+      + overbooking(pace)
+    for words in own {
+      found.push(Warning { hotel: pace.name(), line: safe_line("{pace.name()}: {words}") })
+    }
+  }
+
+  found
 }
 
 // A name may have control characters, or one of the two others that SVG can't hold.
@@ -35,10 +61,17 @@ fn safe_line(warning: Str) -> LogLine {
   system.unquoted_line(warning.replace("\u{fffe}", "\u{fffd}").replace("\u{ffff}", "\u{fffd}"))
 }
 
-pub fn Warnings.in_order(self) -> List<LogLine> { @general + @by_hotel.flat_map(own => own) }
+// Without --as-of, one mistyped date would move every hotel's nights into the future.
+fn future_date(as_of: Date?, last_day: Date, today_in_utc: Date) -> List<Text> {
+  // A hotel's date may be a day ahead of UTC.
+  if as_of is not none or time.days_between(today_in_utc, last_day) <= 1 { return [] }
+  [
+    "the latest row is dated {last_day}, which is in the future; if that's a slip, mend it or give --as-of",
+  ]
+}
 
 // Warns of each holiday that may be due on a coming night, but isn't listed again.
-pub fn of_calendar(calendar: Calendar, plan: Plan) -> List<Text> {
+fn unlisted_holidays(calendar: Calendar, plan: Plan) -> List<Text> {
   first = plan.as_of.day_number() + 1 - max_days_to_next
   last = plan.as_of.day_number() + plan.nights - min_days_to_next
   calendar.lapses(first, last, max_days_to_next).map(night => {
@@ -48,14 +81,9 @@ pub fn of_calendar(calendar: Calendar, plan: Plan) -> List<Text> {
 }
 
 // A misspelled name would lose that hotel's sizes and closures.
-pub fn of_rooms_list(list: RoomsList, hotels: [Hotel]) -> List<Text> {
+fn unknown_hotels(list: RoomsList, hotels: [Hotel]) -> List<Text> {
   list.names_not_in(hotels.map(hotel => hotel.name))
     .map(name => "the rooms list names {name}, which has no reservations")
-}
-
-pub fn of_hotel(pace: HotelPace, as_of: Date) -> List<Text> {
-  own = short_export(pace) + early_end(pace, as_of) + matched_lulls(pace, as_of) + overbooking(pace)
-  own.map(warning => "{pace.name()}: {warning}")
 }
 
 // An export of recent bookings lacks the older ones for its first nights.

@@ -2,6 +2,9 @@ import ./fixtures { date, ledger_header, plan_for }
 import ./holidays
 import ./pace
 
+expect future_date(none, date("2026-03-24"), date("2026-03-23")).is_empty()
+expect future_date(none, date("2026-03-25"), date("2026-03-23")).size == 1
+
 // The spans that are warned of, for a hotel with a week's stay from each of `arrivals`. The one
 // coming night is a Fair, as was the night `fair`.
 fn spans(arrivals: [Str], fair: Str, as_of: Str = "2025-12-01", size_rows: Str = "") -> List<Text> {
@@ -10,8 +13,8 @@ fn spans(arrivals: [Str], fair: Str, as_of: Str = "2025-12-01", size_rows: Str =
   calendar = holidays.parse("date,holiday\n{fair},Fair\n{later(as_of, 1)},Fair")
   plan = plan_for(as_of, nights: 1, horizon: 1)
   own = sizes.parse("hotel,from,rooms\n{size_rows}").sizes_of("Inn")
-  of_hotel(pace.of_hotel(hotel, own, calendar, plan), plan.as_of)
-    .filter_map(warning => warning.strip_prefix("Inn: no stay began from "))
+  matched_lulls(pace.of_hotel(hotel, own, calendar, plan), plan.as_of)
+    .filter_map(warning => warning.strip_prefix("no stay began from "))
     .map(rest => rest.cut(',').0)
 }
 
