@@ -3,7 +3,8 @@ import markup
 import unicode
 import ./banners { Stack }
 import ./compared { HotelPace }
-import ./lettering { Font }
+import ./fonts
+import ./lettering
 import ./panel { Frame }
 import ./plans { Plan }
 import ./warnings { Warning }
@@ -24,10 +25,6 @@ const margin = 24
 const gap = 10
 const header_height = 116
 const hotel_heading_height = 52
-
-// A name may be all in the widest letters.
-const name_font = Font { size: 20, letter_percent: 105 }
-const headline_font = Font { size: 14, letter_percent: 55 }
 
 // `skipped` is the number of empty places before the first night.
 data Grid { columns: Int, skipped: Int, row_height: Int }
@@ -122,8 +119,8 @@ fn section(hotel: HotelPace, own: Stack, grid: Grid, top: Int, plan: Plan) -> Ht
   // A rooms list can add to the counts, which leaves less room for the name.
   counts = headline(hotel)
   name = lettering.set_apart(unicode.truncate(hotel.name(), 100))
-  room = page_width - 2 * margin - 2 * gap - headline_font.width_of(counts)
-  heading: Html = if fits_text { name_font.fitted(name, room) } else { "{name}" }
+  room = page_width - 2 * margin - 2 * gap - fonts.headline.width_of(counts)
+  heading: Html = if fits_text { lettering.shrunk(name, fonts.hotel_name, room) } else { "{name}" }
   """
     <text class="hotel" x="{margin}" y="{top + 38}">{heading}
     <tspan class="lead" dx="10">{counts}</tspan></text>

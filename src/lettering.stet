@@ -1,59 +1,32 @@
-// Keeps the chart's text in its place, by making it smaller, cutting it short or setting it apart.
+// Keeps the chart's text in its place, by making it smaller, cutting it short, wrapping it or
+// setting it apart. Each `room` is a width in pixels.
 import markup
 import unicode
+import ./fonts { Font }
 
-// `letter_percent` is the most that the text's letters average in width, as a percentage of the
-// font's size.
-pub data Font { size: Int, letter_percent: Int }
-
-pub fn Font.width_of(self, text: Str) -> Int {
-  (unicode.display_width(text) * @size * @letter_percent).ceil_div(100)
-}
-
-pub fn Font.fitted(self, text: Str, room: Int) -> Html {
-  width = @width_of(text)
+// The text, in smaller letters if it's too wide.
+pub fn shrunk(text: Str, font: Font, room: Int) -> Html {
+  width = font.width_of(text)
   if width <= room { return "{text}" }
-  "<tspan font-size=\"{@size * room / width}\">{text}</tspan>"
-}
-
-// The widths of ASCII's letters in bold Arial, from the space on, in hundredths of the font's size.
-const bold_widths: [Int; 95] = [
-  28, 33, 47, 56, 56, 89, 72, 24, 33, 33, 39, 58, 28, 33, 28, 28,
-  56, 56, 56, 56, 56, 56, 56, 56, 56, 56, 33, 33, 58, 58, 58, 61,
-  98, 72, 72, 72, 72, 67, 61, 78, 72, 28, 56, 72, 61, 83, 72, 78,
-  67, 78, 72, 67, 61, 72, 67, 94, 67, 67, 61, 33, 28, 33, 58, 56,
-  33, 56, 61, 56, 61, 56, 33, 61, 61, 28, 28, 56, 28, 89, 61, 61,
-  61, 61, 39, 56, 33, 61, 56, 78, 56, 56, 50, 39, 28, 39, 58,
-]
-
-const ellipsis_width = 100
-
-// In the same units, for one letter with its accents. Beyond ASCII's letters, it's a guess.
-fn bold_width(letter: Str) -> Int {
-  base = unicode.nfd(letter).decode_char(0)?.0 else panic("a letter isn't empty")
-  if bold_widths.get(Int(base) - 32) is some(width) { return width }
-
-  // A control character is drawn as a wide mark.
-  if letter.is_ascii() { return 100 }
-  unicode.display_width(letter) * if unicode.is_upper(base) { 80 } else { 58 }
+  "<tspan font-size=\"{font.size * room / width}\">{text}</tspan>"
 }
 
 // `width` is in pixels. If it's in doubt, the text has to be drawn at just that width.
 pub data CutText { text: Text, width: Int, is_in_doubt: Bool }
 
-// As much of `text` as fits in `room` pixels, in bold letters of this size.
-pub fn cut_bold(text: Str, size: Size, room: Int) -> CutText {
-  require size <= room
+// As much of `text` as fits.
+pub fn cut(text: Str, font: Font, room: Int) -> CutText {
+  require font.ellipsis_hundredths() <= 100 * room
 
   // A browser draws a run of spaces as one.
   whole = text.words().list().join(" ")
   letters = unicode.graphemes(whole).list()
-  widths = letters.map(letter => size * bold_width(letter))
+  widths = letters.map(letter => font.hundredths(letter))
 
   var shown = whole, hundredths = widths.sum()
   if hundredths > 100 * room {
     var kept = 0
-    hundredths = size * ellipsis_width
+    hundredths = font.ellipsis_hundredths()
     while hundredths + widths[kept] <= 100 * room {
       hundredths += widths[kept]
       kept += 1
@@ -65,6 +38,33 @@ pub fn cut_bold(text: Str, size: Size, room: Int) -> CutText {
   // Without Arial, a browser may use a font that's half as wide again.
   width = hundredths.ceil_div(100)
   CutText { text: shown, width, is_in_doubt: not shown.is_ascii() or 3 * width > 2 * room }
+}
+
+// SVG doesn't wrap text by itself.
+pub fn wrapped(text: Str, font: Font, room: Int) -> List<Text> {
+  var lines = List<Text>(), rest = text
+  while not rest.is_empty() {
+    line = first_line(rest, font, room)
+    if line.is_empty() { panic("there's room for any one letter") }
+    lines.push(line)
+    rest = rest[line.size..]
+  }
+
+  lines
+}
+
+// A line ends after a space if it can, and otherwise between letters, each with its accents.
+fn first_line(text: Str, font: Font, room: Int) -> Str {
+  var used = 0
+  for (at, char) in unicode.char_indices(text) {
+    used += font.hundredths(text[at..at + char.utf8_size()])
+    if used <= 100 * room { continue }
+    if text[..at].find_last(' ') is some(space) { return text[..=space] }
+    start = unicode.grapheme_start(text, at)
+    return text[..if start > 0 { start } else { at }]
+  }
+
+  text
 }
 
 // Unicode keeps these blocks for scripts that run from right to left.
@@ -87,14 +87,22 @@ pub fn set_apart(name: Str) -> Text {
 }
 
 test "text is cut by the width of its letters, each with its accents" {
-  expect cut_bold("WWW", 100, 282) == CutText { text: "WWW", width: 282, is_in_doubt: true }
-  expect cut_bold("WWW", 100, 281) == CutText { text: "W…", width: 194, is_in_doubt: true }
-  expect cut_bold("i  i", 100, 281) == CutText { text: "i i", width: 84, is_in_doubt: false }
-  expect cut_bold("e\u{301}".repeat(9), 100, 220).text == "e\u{301}e\u{301}…"
+  font = Font { size: 100, estimate: :bold_arial }
+  expect cut("WWW", font, 282) == CutText { text: "WWW", width: 282, is_in_doubt: true }
+  expect cut("WWW", font, 281) == CutText { text: "W…", width: 194, is_in_doubt: true }
+  expect cut("i  i", font, 281) == CutText { text: "i i", width: 84, is_in_doubt: false }
+  expect cut("e\u{301}".repeat(9), font, 220).text == "e\u{301}e\u{301}…"
 }
 
 test "only text that's too wide is made smaller" {
-  font = Font { size: 12, letter_percent: 50 }
-  expect font.fitted("1 held", 36).xml() == "1 held"
-  expect font.fitted("1 held", 35).xml() == `<tspan font-size="11">1 held</tspan>`
+  expect shrunk("1 held", fonts.figures, 36).xml() == "1 held"
+  expect shrunk("1 held", fonts.figures, 35).xml() == `<tspan font-size="11">1 held</tspan>`
+}
+
+test "a line ends after a space, or else between letters" {
+  letter = fonts.warning.width_of("n")
+  expect wrapped("no stay began", fonts.warning, 13 * letter) == ["no stay began"]
+  expect wrapped("no stay began", fonts.warning, 12 * letter) == ["no stay ", "began"]
+  expect wrapped("an Innkeeper", fonts.warning, 5 * letter) == ["an ", "Innke", "eper"]
+  expect wrapped("e\u{301}e\u{301}", fonts.warning, 6 * letter) == ["e\u{301}", "e\u{301}"]
 }

@@ -2,22 +2,20 @@
 // year's.
 import markup
 import ./compared { ComingNight, Status }
+import ./fonts
 import ./forecasts { Forecast }
 import ./holidays { HolidayNight, Night }
-import ./lettering { Font }
+import ./lettering
 import ./plot { Plot }
 import ./spread { Spread }
 import ./wording
 
 pub data Frame { x: Int, y: Int, width: Int, height: Int }
 
-// These are in pixels. The width of a letter in the count of matches includes a share of the gap
-// before it.
-const digit_width = 7
-const count_letter_width = 6
-const holiday_font_size = 12
+// The pixels between a panel's sides and its text.
+const padding = 12
 
-const note_font = Font { size: 12, letter_percent: 50 }
+fn Frame.text_room(self) -> Int { @width - 2 * padding }
 
 // With `fits_text`, long numbers get wider margins or smaller letters.
 pub fn draw(
@@ -33,15 +31,20 @@ pub fn draw(
   plot = plot_in(frame, horizon, max_rooms, shows_sizes, fits_text)
   status = coming.status()
   note = figures(coming.held_now(), status)
-  fitted_note: Html = if fits_text { note_font.fitted(note, frame.width - 24) } else { "{note}" }
+  fitted_note: Html = if fits_text {
+    lettering.shrunk(note, fonts.figures, frame.text_room())
+  } else {
+    "{note}"
+  }
+
   ahead: Html = if status is :forecast(made) { forecast_marks(coming, made, plot) } else { "" }
   """
     <g class="night {style_class(status)}" transform="translate({frame.x} {frame.y})">
     <title>{tooltip(coming)}</title>
     <rect class="card" width="{frame.width}" height="{frame.height}" rx="6"/>
-    <text class="date" x="12" y="22">{wording.short_date(coming.night.date)}</text>
-    <text class="verdict end" x="{frame.width - 12}" y="22">{verdict(status)}</text>
-    <text class="note" x="12" y="40">{fitted_note}</text>
+    <text class="date" x="{padding}" y="22">{wording.short_date(coming.night.date)}</text>
+    <text class="verdict end" x="{frame.width - padding}" y="22">{verdict(status)}</text>
+    <text class="note" x="{padding}" y="40">{fitted_note}</text>
     {plot.axes()}
     {band(coming, plot)}
     {size_marks(coming, plot)}{last_year_line(coming, plot)}{ahead}
@@ -62,7 +65,12 @@ fn plot_in(
 ) -> Plot {
   // A size or last year's curve may stretch the scale to a million, so the labels on either side
   // get more room for each digit after the fourth.
-  extra = if fits_text { digit_width * max("{max_rooms}".size - 4, 0) } else { 0 }
+  extra = if fits_text {
+    max(fonts.plot_number.width_of("{max_rooms}") - fonts.plot_number.width_of("9999"), 0)
+  } else {
+    0
+  }
+
   Plot {
     left: 38 + extra,
     right: frame.width - 42 - extra,
@@ -140,7 +148,7 @@ fn size_marks(coming: ComingNight, plot: Plot) -> Html {
   occupancy = coming.occupancy().map(percent => " · occupancy {percent}%") else ""
   """
     <line class="size" x1="{plot.left}" x2="{plot.right}" y1="{plot.y(size)}" y2="{plot.y(size)}"/>
-    <text class="occupancy" x="12" y="56">size {size}{occupancy}</text>
+    <text class="occupancy" x="{padding}" y="56">size {size}{occupancy}</text>
 
     """
 }
@@ -204,20 +212,20 @@ fn holiday_label(night: Night) -> Text {
 
 fn caption(coming: ComingNight, frame: Frame) -> Html {
   count = coming.matches.size.with_noun("match", "matches")
-  room = frame.width - 24 - count_letter_width * count.size
-  name = lettering.cut_bold(holiday_label(coming.night), holiday_font_size, room)
+  room = frame.text_room() - fonts.match_count.width_of(count)
+  name = lettering.cut(holiday_label(coming.night), fonts.holiday, room)
   y = frame.height - 10
   holiday: Html = if name.is_in_doubt {
     """
-      <text class="holiday" x="12" y="{y}" textLength="{name.width}" lengthAdjust="spacingAndGlyphs">{name.text}</text>
+      <text class="holiday" x="{padding}" y="{y}" textLength="{name.width}" lengthAdjust="spacingAndGlyphs">{name.text}</text>
       """
   } else {
-    "<text class=\"holiday\" x=\"12\" y=\"{y}\">{name.text}</text>"
+    "<text class=\"holiday\" x=\"{padding}\" y=\"{y}\">{name.text}</text>"
   }
 
   """
     {holiday}
-    <text class="tick end" x="{frame.width - 12}" y="{y}">{count}</text>
+    <text class="tick end" x="{frame.width - padding}" y="{y}">{count}</text>
     """
 }
 
