@@ -4,6 +4,7 @@ import unicode
 import ./banners { Stack }
 import ./compared { HotelPace }
 import ./fonts
+import ./layouts { Layout }
 import ./lettering
 import ./panel { Frame }
 import ./plans { Plan }
@@ -103,24 +104,17 @@ fn section(hotel: HotelPace, own: Stack, grid: Grid, top: Int, plan: Plan) -> Ht
     max_rooms = max(max_rooms, panel.peak(coming))
   }
 
-  fits_text = plan.shows_sizes or plan.shows_last_year
+  layout = Layout.of(plan)
   panels_top = top + hotel_heading_height + own.height
   panels = List.filled_by(hotel.nights.size, at => {
-    panel.draw(
-      hotel.nights[at],
-      grid.frame(at, panels_top),
-      plan.horizon,
-      max_rooms,
-      plan.shows_sizes,
-      fits_text,
-    )
+    panel.draw(hotel.nights[at], grid.frame(at, panels_top), plan.horizon, max_rooms, layout)
   })
 
-  // A rooms list can add to the counts, which leaves less room for the name.
+  // The name has whatever room the counts leave.
   counts = headline(hotel)
   name = lettering.set_apart(unicode.truncate(hotel.name(), 100))
   room = page_width - 2 * margin - 2 * gap - fonts.headline.width_of(counts)
-  heading: Html = if fits_text { lettering.shrunk(name, fonts.hotel_name, room) } else { "{name}" }
+  heading = layout.line(name, fonts.hotel_name, room)
   """
     <text class="hotel" x="{margin}" y="{top + 38}">{heading}
     <tspan class="lead" dx="10">{counts}</tspan></text>

@@ -5,6 +5,7 @@ import ./compared { ComingNight, Status }
 import ./fonts
 import ./forecasts { Forecast }
 import ./holidays { HolidayNight, Night }
+import ./layouts { Layout }
 import ./lettering
 import ./plot { Plot }
 import ./spread { Spread }
@@ -17,26 +18,18 @@ const padding = 12
 
 fn Frame.text_room(self) -> Int { @width - 2 * padding }
 
-// With `fits_text`, long numbers get wider margins or smaller letters.
 pub fn draw(
   coming: ComingNight,
   frame: Frame,
   horizon: Size,
   max_rooms: Int,
-  shows_sizes: Bool,
-  fits_text: Bool,
+  layout: Layout,
 ) -> Html {
   proved require fits(coming, max_rooms)
 
-  plot = plot_in(frame, horizon, max_rooms, shows_sizes, fits_text)
+  plot = plot_in(frame, horizon, max_rooms, layout)
   status = coming.status()
-  note = figures(coming.held_now(), status)
-  fitted_note: Html = if fits_text {
-    lettering.shrunk(note, fonts.figures, frame.text_room())
-  } else {
-    "{note}"
-  }
-
+  note = layout.line(figures(coming.held_now(), status), fonts.figures, frame.text_room())
   ahead: Html = if status is :forecast(made) { forecast_marks(coming, made, plot) } else { "" }
   """
     <g class="night {style_class(status)}" transform="translate({frame.x} {frame.y})">
@@ -44,7 +37,7 @@ pub fn draw(
     <rect class="card" width="{frame.width}" height="{frame.height}" rx="6"/>
     <text class="date" x="{padding}" y="22">{wording.short_date(coming.night.date)}</text>
     <text class="verdict end" x="{frame.width - padding}" y="22">{verdict(status)}</text>
-    <text class="note" x="{padding}" y="40">{fitted_note}</text>
+    <text class="note" x="{padding}" y="40">{note}</text>
     {plot.axes()}
     {band(coming, plot)}
     {size_marks(coming, plot)}{last_year_line(coming, plot)}{ahead}
@@ -56,25 +49,12 @@ pub fn draw(
     """
 }
 
-fn plot_in(
-  frame: Frame,
-  horizon: Size,
-  max_rooms: Int,
-  shows_sizes: Bool,
-  fits_text: Bool,
-) -> Plot {
-  // A size or last year's curve may stretch the scale to a million, so the labels on either side
-  // get more room for each digit after the fourth.
-  extra = if fits_text {
-    max(fonts.plot_number.width_of("{max_rooms}") - fonts.plot_number.width_of("9999"), 0)
-  } else {
-    0
-  }
-
+fn plot_in(frame: Frame, horizon: Size, max_rooms: Int, layout: Layout) -> Plot {
+  extra = layout.extra_margin(max_rooms)
   Plot {
     left: 38 + extra,
     right: frame.width - 42 - extra,
-    top: if shows_sizes { 72 } else { 56 },  // The size has a line of text above the plot.
+    top: layout.plot_top,
     bottom: frame.height - 42,
     horizon,
     max_rooms,

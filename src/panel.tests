@@ -19,7 +19,7 @@ fn tuesday() -> ComingNight {
 // A day is 100 pixels, leftward from x = 238, and a room is 10, upward from y = 156.
 fn drawn(coming: ComingNight) -> Text {
   frame = Frame { x: 0, y: 0, width: 280, height: 198 }
-  draw(coming, frame, 2, 10, shows_sizes: false, fits_text: false).xml()
+  draw(coming, frame, 2, 10, :plain).xml()
 }
 
 test "the curve stops today, and the forecast carries it on over the band" {
@@ -64,8 +64,7 @@ test "a holiday's name clears the count of matches, however wide its letters" (
   runs: List<(u8, u8)>,
   width: PanelWidth,
   digits: Digits,
-  shows_sizes: Bool,
-  fits_text: Bool,
+  layout: Layout,
 ) {
   letters = read_chart.measured_letters.flat_map(row => row.1.char_list())
   name = runs.map(((at, count)) => "{letters[Int(at) % letters.size]}".repeat(count)).join("")
@@ -76,7 +75,7 @@ test "a holiday's name clears the count of matches, however wide its letters" (
     matches: List.filled(Int(10).pow(digits), tuesday().matches[0]),
   }
 
-  svg = draw(coming, Frame { x: 0, y: 0, width, height: 260 }, 2, 10, shows_sizes, fits_text).xml()
+  svg = draw(coming, Frame { x: 0, y: 0, width, height: 260 }, 2, 10, layout).xml()
   card = read_chart.panel(svg)
   expect card.caption_gap() >= 400
   expect card.tooltip().lines()[0] == "Tue 24 Mar 2026 A{name}, night 2"
