@@ -105,8 +105,14 @@ pub fn Calendar.lapses(self, first: Int, last: Int, reach: Size) -> List<ListedN
 }
 
 // Such as "Easter, night 2". It's empty for an ordinary night.
-pub fn Night.holiday_label(self) -> Text { @holidays.map(holiday => holiday.label()).join(" + ") }
+pub fn Night.holiday_label(self) -> Text { @holiday_label_with(name => name) }
 
-fn HolidayNight.label(self) -> Text {
-  if @position == 1 { @name } else { "{@name}, night {@position}" }
+// The same, with each name as `written` gives it.
+pub fn Night.holiday_label_with(self, written: fn(Str) -> Text) -> Text {
+  labels = @holidays.map(holiday => {
+    name = written(holiday.name)
+    if holiday.position == 1 { name } else { "{name}, night {holiday.position}" }
+  })
+
+  labels.join(" + ")
 }

@@ -4,7 +4,7 @@ import markup
 import ./compared { ComingNight, Status }
 import ./fonts
 import ./forecasts { Forecast }
-import ./holidays { HolidayNight, Night }
+import ./holidays { Night }
 import ./layouts { Layout }
 import ./lettering
 import ./plot { Plot }
@@ -186,8 +186,7 @@ fn figures(held: Int, status: Status) -> Text {
 }
 
 fn holiday_label(night: Night) -> Text {
-  apart = night.holidays.map(each => HolidayNight { ..each, name: lettering.set_apart(each.name) })
-  Night { ..night, holidays: apart }.holiday_label()
+  night.holiday_label_with(name => lettering.set_apart(name))
 }
 
 fn caption(coming: ComingNight, frame: Frame) -> Html {
