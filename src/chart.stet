@@ -5,6 +5,7 @@ import ./banners { Stack }
 import ./compared { HotelPace }
 import ./fonts
 import ./layouts { Layout }
+import ./legend
 import ./lettering
 import ./panel { Frame }
 import ./plans { Plan }
@@ -12,13 +13,6 @@ import ./warnings { Warning }
 import ./wording
 
 const style: Html = embed "chart_style.html"
-const legend: Html = embed "chart_legend.html"
-
-// These styles and this part of the legend are only for a chart with a rooms list.
-const sizes_key: Html = embed "chart_sizes.html"
-
-// This is only for a chart with last year's curves.
-const last_year_key: Html = embed "chart_last_year.html"
 
 // These are in pixels.
 const page_width = 1738
@@ -74,21 +68,13 @@ pub fn svg(hotels: [HotelPace], found: [Warning], plan: Plan) -> Text {
     <rect class="page" width="{page_width}" height="{height}"/>
     <text class="title" x="{margin}" y="44">Booking pace as of {wording.full_date(plan.as_of)}</text>
     <text class="lead" x="{margin}" y="70">Rooms held (up) against days left before the night (across)</text>
-    {legend}{more_legend(plan)}
+    {legend.draw(plan, margin, 100)}
     {parts}
     </svg>
 
     """
 
   page.xml()
-}
-
-// Each part begins where the legend so far has ended.
-fn more_legend(plan: Plan) -> Html {
-  sizes: Html = if plan.shows_sizes { sizes_key } else { "" }
-  if not plan.shows_last_year { return sizes }
-  x = margin + if plan.shows_sizes { 1380 } else { 930 }
-  "{sizes}<g transform=\"translate({x} 100)\">{last_year_key}</g>"
 }
 
 fn banners_at(top: Int, found: [Warning]) -> Stack {

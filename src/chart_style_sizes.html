@@ -7,7 +7,3 @@
 .size { stroke: #b45309; stroke-width: 1.5; stroke-dasharray: 8 3 }
 .occupancy { fill: #92400e }
 </style>
-<g transform="translate(24 100)">
-<path class="size" d="M930 -4h30"/>
-<text x="972">The hotel’s size that night, which caps likely, its range and usual</text>
-</g>
