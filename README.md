@@ -111,7 +111,7 @@ Last year's night is at the same hotel, 364 days earlier, so that the weekday is
 compared with the same night of last year's holiday instead, wherever it fell within half a year of that.
 The chart has last year's whole curve as a thin magenta line, and pointing at the night gives its date.
 
-Its three columns read `-`, and there's no line, if there's no night to compare with:
+Last year's three columns read `-`, and there's no line, if there's no night to compare with:
 - Either night is closed.
 - Last year's is before the hotel's records or `--history-from`, or isn't over yet.
 - The night is a holiday, and the same night of it isn't listed for last year.
