@@ -36,19 +36,18 @@ pub const holiday = Font { size: 12, estimate: :bold_arial }
 // Any letter but ASCII's may come from another font, and be much wider.
 pub const warning = Font { size: 14, estimate: :fixed_width(900, 2700) }
 
-pub fn Font.hundredths(self, text: Str) -> Hundredths {
+// Cutting and wrapping call this for each letter.
+pub inline fn Font.hundredths(self, text: Str) -> Hundredths {
+  var width = 0
   match @estimate {
-    :average(width) => width * unicode.display_width(text)
-    :bold_arial => @size * unicode.graphemes(text).map(letter => bold_percent(letter)).sum()
-    :fixed_width(ascii, other) => {
-      var width = 0
-      for char in text.chars {
-        width += if Int(char) < 128 { ascii } else { other }
-      }
-
-      width
+    :average(each) => width = each * unicode.display_width(text)
+    :bold_arial => for letter in unicode.graphemes(text) { width += @size * bold_percent(letter) }
+    :fixed_width(ascii, other) => for char in text.chars {
+      width += if Int(char) < 128 { ascii } else { other }
     }
   }
+
+  width
 }
 
 // In whole pixels, rounded up.

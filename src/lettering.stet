@@ -42,6 +42,9 @@ pub fn cut(text: Str, font: Font, room: Int) -> CutText {
 
 // SVG doesn't wrap text by itself.
 pub fn wrapped(text: Str, font: Font, room: Int) -> List<Text> {
+  // Most text needs one line, and is quicker to measure whole.
+  if font.width_of(text) <= room { return [text] }
+
   var lines = List<Text>(), rest = text
   while not rest.is_empty() {
     line = first_line(rest, font, room)

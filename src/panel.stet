@@ -4,7 +4,6 @@ import markup
 import ./compared { ComingNight, Status }
 import ./fonts
 import ./forecasts { Forecast }
-import ./holidays { Night }
 import ./layouts { Layout }
 import ./lettering
 import ./plot { Plot }
@@ -30,10 +29,11 @@ pub fn draw(
   plot = plot_in(frame, horizon, max_rooms, layout)
   status = coming.status()
   note = layout.line(figures(coming.held_now(), status), fonts.figures, frame.text_room())
+  holiday_label = coming.night.holiday_label_with(name => lettering.set_apart(name))
   ahead: Html = if status is :forecast(made) { forecast_marks(coming, made, plot) } else { "" }
   """
     <g class="night {style_class(status)}" transform="translate({frame.x} {frame.y})">
-    <title>{tooltip(coming)}</title>
+    <title>{tooltip(coming, holiday_label)}</title>
     <rect class="card" width="{frame.width}" height="{frame.height}" rx="6"/>
     <text class="date" x="{padding}" y="22">{wording.short_date(coming.night.date)}</text>
     <text class="verdict end" x="{frame.width - padding}" y="22">{verdict(status)}</text>
@@ -43,7 +43,7 @@ pub fn draw(
     {size_marks(coming, plot)}{last_year_line(coming, plot)}{ahead}
     <polyline class="held" points="{plot.line(coming.so_far, from: coming.days_left)}"/>
     <circle class="today" cx="{plot.x(coming.days_left)}" cy="{plot.y(coming.held_now())}" r="3"/>
-    {caption(coming, frame)}
+    {caption(coming, holiday_label, frame)}
     </g>
 
     """
@@ -185,14 +185,10 @@ fn figures(held: Int, status: Status) -> Text {
   }
 }
 
-fn holiday_label(night: Night) -> Text {
-  night.holiday_label_with(name => lettering.set_apart(name))
-}
-
-fn caption(coming: ComingNight, frame: Frame) -> Html {
+fn caption(coming: ComingNight, holiday_label: Str, frame: Frame) -> Html {
   count = coming.matches.size.with_noun("match", "matches")
   room = frame.text_room() - fonts.match_count.width_of(count)
-  name = lettering.cut(holiday_label(coming.night), fonts.holiday, room)
+  name = lettering.cut(holiday_label, fonts.holiday, room)
   y = frame.height - 10
   holiday: Html = if name.is_in_doubt {
     """
@@ -208,8 +204,8 @@ fn caption(coming: ComingNight, frame: Frame) -> Html {
     """
 }
 
-fn tooltip(coming: ComingNight) -> Text {
-  var text: Text = "{wording.full_date(coming.night.date)} {holiday_label(coming.night)}".trim()
+fn tooltip(coming: ComingNight, holiday_label: Str) -> Text {
+  var text: Text = "{wording.full_date(coming.night.date)} {holiday_label}".trim()
   if coming.last_year is some(past) {
     text.add("\nLast year: {wording.full_date(past.night.date)}")
   }
